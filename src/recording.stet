@@ -1,0 +1,89 @@
+// The file of scans. It has
+//   - the line "BRKSCAN1",
+//   - a line with each breaker's name, and then an empty line,
+//   - and for each scan, its time as 8 little-endian bytes of milliseconds since 1970 UTC, and then
+//     a status byte for each breaker, in the order of the names.
+import io
+import ./changes { Change }
+
+const signature = "BRKSCAN1\n"
+const time_size = 8
+
+// The last millisecond of the year 9999, after which a time can't be printed.
+const latest_ms = 253_402_300_799_999
+
+// A scan, as it differs from the one before. The first is number 1, and lists every breaker.
+pub data Scan { number: Int, time: Moment, changes: List<Change> }
+
+// The input was read, and isn't what it should be.
+pub data Damage { message: Text }
+
+// The input couldn't be read. It's wrapped so that it isn't taken for a failure to write.
+pub data Unreadable { error: io.Error }
+
+// A name is one printable word, so it can't forge a line of a report or a list of changes.
+pub fn parse_name(word: [u8]) -> Str? {
+  if word.is_empty() or not word.all(byte => byte is '!'..='~') { return none }
+  word.utf8()
+}
+
+pub fn time_from_ms(ms: Int) -> Moment? {
+  if 0 <= ms <= latest_ms { Moment.from_ms(ms) } else { none }
+}
+
+fn fill(edit input: io.Reader, size: Size) -> Int {
+  claim if succeeds { result == input.buffered().size }
+
+  input.fill(size) catch error { fail Unreadable { error } }
+}
+
+// Reads all that comes before the first scan.
+pub fn read_names(edit input: io.Reader) -> List<Text> {
+  _ = fill(edit input, signature.size)
+  if not input.buffered().starts_with(signature) {
+    fail Damage { message: "this isn't a file of scans" }
+  }
+
+  input.skip(signature.size)
+  var names = Set<Text>()
+  loop {
+    next = input.read_until('\n') catch error { fail Unreadable { error } }
+    line = next else fail Damage { message: "the list of breakers is cut short" }
+    if line.is_empty() { break }
+    name = parse_name(line)
+      else fail Damage { message: "the name of breaker {names.size + 1} isn't one printable word" }
+
+    if names.has(name) { fail Damage { message: "two breakers are named {name}" } }
+    _ = names.add(name)
+  }
+
+  if names.is_empty() { fail Damage { message: "there are no breakers" } }
+  names.keys()
+}
+
+// Passes on each scan that follows the names. Only one is held in memory at a time, and those
+// before any damage are passed on before the call fails.
+pub fn each_scan<E>(edit input: io.Reader, breaker_count: Size, handle: fn(Scan) fails E) {
+  scan_size = time_size + breaker_count
+  var known = changes.before_first_scan(breaker_count), number = 1, previous = Moment.epoch()
+  while fill(edit input, scan_size) > 0 {
+    bytes = input.buffered().slice(0, scan_size)
+      else fail Damage { message: "scan {number} is cut short" }
+
+    time = time_from_ms(Int.wrap(bytes.load_le64(0)))
+      else fail Damage { message: "the time of scan {number} isn't in the years 1970 to 9999" }
+
+    if time < previous {
+      fail Damage { message: "scan {number} is older than the one before it" }
+    }
+
+    found = changes.extract(known, bytes[time_size..])
+    changes.replay(edit known, found)
+    input.skip(scan_size)
+    handle(Scan { number, time, changes: found })
+    number += 1
+    previous = time
+  }
+
+  if number == 1 { fail Damage { message: "there are no scans" } }
+}
