@@ -4,7 +4,8 @@
 //       ALDER-1 moving
 //       BIRCH-2 closed+unreliable
 import time
-import ./recording { Scan }
+import ./changes { Change }
+import ./recording { Damage, Scan }
 import ./status { Bits }
 
 table Flag   | bit: u8 {
@@ -32,6 +33,83 @@ pub fn scan_text(names: [Text], scan: Scan) -> Text {
   }
 
   text
+}
+
+// A time has to be written as `scan_text` writes it, so that none is rounded.
+fn parse_time(text: [u8]) -> Moment? {
+  moment = try time.parse(text)
+  if time.format_ms(moment).bytes != text { return none }
+  recording.time_from_ms(moment.ms())
+}
+
+// Turns a list of changes back into a file of scans, a line at a time.
+pub type Replayer {
+  line_number: Int = 0,
+  scan_count: Int = 0,
+  places: Map<Text, Size> = Map(),
+  known: List<u8> = [],
+  time: Moment = Moment.epoch(),
+  pending: Map<Size, Bits> = Map(),  // The changes of the scan that's being read.
+}
+
+pub fn Replayer.new() -> Replayer { Replayer {} }
+
+// Returns the bytes of the file that this line completes, which are usually none.
+pub fn Replayer.add_line(edit self, line: [u8]) -> List<u8> {
+  @line_number += 1
+  if line.starts_with("#") or line.trim().is_empty() { return [] }
+  if line.strip_prefix("scan ") is some(rest) { return @start_scan(rest.trim()) }
+  if not line[0].is_space() { fail @damage("expected a scan, or an indented change") }
+  @add_change(line.words().list())
+  []
+}
+
+// Returns the rest of the file.
+pub fn Replayer.finish(edit self) -> List<u8> {
+  if @scan_count == 0 { fail Damage { message: "there are no scans" } }
+  @end_scan()
+}
+
+fn Replayer.damage(self, problem: Str) -> Damage {
+  Damage { message: "line {@line_number}: {problem}" }
+}
+
+fn Replayer.start_scan(edit self, text: [u8]) -> List<u8> {
+  next_time = parse_time(text.strip_suffix(order_note) else text)
+    else fail @damage("expected a time like 2027-01-07T09:00:00.000Z, from 1970 on")
+
+  if next_time < @time { fail @damage("this scan is older than the one before it") }
+  finished: List<u8> = if @scan_count > 0 { @end_scan() } else { [] }
+  @scan_count += 1
+  @time = next_time
+  finished
+}
+
+fn Replayer.add_change(edit self, words: [[u8]]) {
+  if @scan_count == 0 { fail @damage("a change has to follow a scan") }
+  [first, second] = words else fail @damage("expected a breaker's name and its bits")
+  name = recording.parse_name(first) else fail @damage("a name has to be printable ASCII")
+  index = bits_texts.find_where(text => text.bytes == second)
+    else fail @damage("expected blank, or some of open+closed+moving+unreliable, in that order")
+
+  // The first scan says which breakers there are.
+  if @scan_count == 1 and not @places.has(name) { @places[name] = @places.size }
+  breaker = @places.get(name) else fail @damage("{name} isn't in the first scan")
+  if @pending.has(breaker) { fail @damage("{name} is in this scan twice") }
+  @pending[breaker] = u8(index)
+}
+
+fn Replayer.end_scan(edit self) -> List<u8> {
+  var bytes = List<u8>()
+  if @scan_count == 1 {
+    if @places.is_empty() { fail Damage { message: "there are no breakers" } }
+    @known = changes.before_first_scan(@places.size)
+    bytes = recording.header_bytes(@places.keys())
+  }
+
+  changes.replay(edit @known, @pending.map((breaker, bits) => Change { breaker, bits }))
+  @pending = Map()
+  bytes + recording.scan_bytes(@time, @known)
 }
 
 expect bits_text(0) == "blank"

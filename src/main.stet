@@ -7,9 +7,17 @@ import ./recording { Damage, Unreadable }
 
 // Works out what each circuit breaker did, from a recording of substation status scans.
 type Command =
-  | changes(scans: cli.FileOrDash)  // list the changed bits of every scan
+  | changes(scans: cli.FileOrDash)           // list the changed bits of every scan
+  | replay(changes: cli.FileOrDash, Replay)  // turn a list of changes back into scans
+
+data Replay {
+  out: cli.File,  // the file of scans to write
+}
 
 Command is cli.Cli
+Replay is cli.Cli { out as "-o --out FILE" }
+
+data WouldOverwrite {}
 
 fn open(file: cli.FileOrDash) -> io.Reader {
   io.reader_or_stdin(file.path()) catch error { fail Unreadable { error } }
@@ -22,9 +30,26 @@ fn print_changes(take input: io.Reader) {
   })
 }
 
+// A mistake in the list leaves `out` alone, since a part of a recording would look like a whole
+// one.
+fn save_replay(list: cli.FileOrDash, out: Path) {
+  var input = open(list), replayer = change_list.Replayer()
+  if list.path() is some(path) and io.is_same_file(path, out) { fail WouldOverwrite {} }
+  io.save_or_print(out, add => {
+    loop {
+      next = input.read_line() catch error { fail Unreadable { error } }
+      line = next else break
+      add(replayer.add_line(line))
+    }
+
+    add(replayer.finish())
+  })
+}
+
 fn run(command: Command) {
   match command {
     :changes(scans) => print_changes(open(scans))
+    :replay(list, options) => save_replay(list, options.out.path())
   }
 }
 
@@ -34,7 +59,8 @@ fn main() -> u8 {
     return match failure {
       Damage(damage) => io.report(1, "breakers: {system.unquoted_line(damage.message)}")
       Unreadable(unreadable) => io.report(2, "breakers: {unreadable.error}")
-      io.Error(error) => io.report(3, "breakers: the output is incomplete: {error}")
+      WouldOverwrite(_) => io.report(2, "breakers: --out is the input")
+      io.Error(error) => io.report(3, "breakers: can't write the output: {error}")
     }
   }
 

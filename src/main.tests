@@ -1,5 +1,8 @@
 // These tests run the real main on a simulated machine.
-import server/scenarios { CommandResult, run_command, start_command }
+import random
+import server/scenarios {
+  CommandResult, check_all_or_nothing, read_file_bytes, run_command, start_command,
+}
 import ./helpers { scan_file, start_ms }
 
 fn two_breakers() -> List<u8> {
@@ -80,4 +83,43 @@ test "a reader that goes away ends the tool with 141" with scenarios {
     process.close_output()
     expect process.wait_for_exit(1m) == 141
   })
+}
+
+type BreakerCount = Int where 1 <= it <= 150
+
+test "replaying the listed changes gives back every scan's relevant bits" (
+  count: BreakerCount,
+  pauses: [u16; 5],
+  seed: u64,
+) with scenarios {
+  var rng = random.new(seed), scans = List<(Int, List<u8>)>(), now = 0
+  var bytes = rng.bytes(count)
+  for pause in pauses {
+    now += pause
+    for _ in 0..rng.below(8) { bytes[rng.below(count)] = u8(rng.below(256)) }
+    scans.push((now, bytes))
+  }
+
+  names = List.filled_by(count, i => "B{i}")
+  expected = scan_file(names, scans.map(((ms, all)) => (ms, all.map(byte => byte % 16))))
+  with_tool(() => {
+    listed = run_command("changes -", input: scan_file(names, scans))
+    rebuilt = run_command("replay - -o out", input: listed.stdout)
+    expect (listed.exit_code, rebuilt.exit_code) == (0, 0)
+    expect read_file_bytes("out") == expected
+  })
+}
+
+test "a replay that's refused leaves the output alone" with scenarios {
+  with_tool(() => {
+    expect run_command("replay - -o in", input: "{two_breakers_changes}  C open\n")
+      == refusal("line 7: C isn't in the first scan")
+    expect run_command("replay in -o ./in")
+      == CommandResult { exit_code: 2, stderr: "breakers: --out is the input\n" }
+    expect read_file_bytes("in") == two_breakers()
+  })
+}
+
+test "whatever fails, a replay writes the whole file or none of it" with scenarios {
+  with_tool(() => check_all_or_nothing("replay - -o out", input: two_breakers_changes))
 }

@@ -87,3 +87,9 @@ pub fn each_scan<E>(edit input: io.Reader, breaker_count: Size, handle: fn(Scan)
 
   if number == 1 { fail Damage { message: "there are no scans" } }
 }
+
+pub fn header_bytes(names: [Text]) -> List<u8> { concat([signature, names.join("\n"), "\n\n"]) }
+
+pub fn scan_bytes(time: Moment, statuses: [u8]) -> List<u8> {
+  concat([u64(time.ms()).le_bytes(), statuses])
+}
