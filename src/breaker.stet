@@ -1,0 +1,157 @@
+// Follows one breaker's readings, and says what each new one means.
+import ./status { Fault, Reading, State }
+
+pub type Event =
+  // It left the state that's given, or was already moving in the first scan.
+  | moving(from: State?)
+  | opened
+  | closed
+  | reclosed(open_for: Duration)
+  // It moved, and came to rest where it had started.
+  | returned(State)
+  // It came to rest after a movement whose start wasn't seen, so it may only have returned.
+  | settled(State)
+  | stalled(moving_for: Duration)
+  | lost(Fault)
+  | regained(State, before: Sighting?)
+
+// A trusted state, and the time of the last scan that showed it.
+pub data Sighting { state: State, time: Moment }
+
+pub type Breaker {
+  pub readonly reading: Reading,
+  // The time of the first scan in this run of the same reading.
+  pub readonly since: Moment,
+  pub readonly is_stalled: Bool = false,
+  // Where it last rested, if every reading since then has been trusted.
+  rested: State? = none,
+  // When it was seen to open, if every reading since then has been trusted and none said closed.
+  opened_at: Moment? = none,
+  // The last trusted reading before the latest doubtful ones.
+  before_doubt: Sighting? = none,
+}
+  // A doubtful reading wipes out all that could later be taken for the start of an operation.
+  claim match @reading {
+    :doubtful(_) => @rested is none
+    :trusted(:moving) => @rested != :moving
+    :trusted(state) => @rested == state
+  }
+  claim @opened_at is none or @rested == :open
+  claim not @is_stalled or @reading == :trusted(:moving)
+
+// The events that say that a breaker went from one position to the other.
+spec fn is_operation(event: Event?) -> Bool { event is some(:opened | :closed | :reclosed(_)) }
+
+// Starts from a breaker's reading in the first scan.
+pub fn Breaker.new(reading: Reading, time: Moment) -> Breaker {
+  claim result.reading == reading and result.since == time and not result.is_stalled
+  claim result.opened_at is none and result.before_doubt is none
+  claim if reading == :trusted(:moving) { result.rested is none }
+
+  rested: State? = if reading is :trusted(state) and state != :moving { state } else { none }
+  Breaker { reading, since: time, rested }
+}
+
+// What there is to say about a reading in the first scan. A breaker at rest isn't news.
+pub fn first_event(reading: Reading) -> Event? {
+  claim not is_operation(result)
+
+  match reading {
+    :doubtful(fault) => :lost(fault)
+    :trusted(:moving) => :moving(none)
+    :trusted(:open | :closed) => none
+  }
+}
+
+// `latest` is the time of the latest scan.
+pub fn Breaker.last_trusted(self, latest: Moment) -> Sighting? {
+  claim if @reading is :trusted(state) { result == Sighting { state, time: latest } }
+
+  if @reading is :trusted(state) { Sighting { state, time: latest } } else { @before_doubt }
+}
+
+// Takes the reading in the scan at `now`. The scan before that one was at `previous`.
+pub fn Breaker.observe(
+  edit self,
+  reading: Reading,
+  previous: Moment,
+  now: Moment,
+  reclose_window: Duration,
+) -> Event? {
+  // A doubtful reading is never an operation, and nor is the reading after one.
+  claim if reading is :doubtful(_) or old @reading is :doubtful(_) { not is_operation(result) }
+
+  // An operation is a trusted arrival at one position from the other, and none is missed.
+  claim (result == :opened) == (old @rested == :closed and reading == :trusted(:open))
+  claim (result is some(:closed | :reclosed(_)))
+    == (old @rested == :open and reading == :trusted(:closed))
+  claim if reading == :trusted(:moving) { @rested == old @rested }
+
+  // A closing is a reclosure just when it's within the window of an opening that was seen.
+  claim (result is some(:reclosed(_)))
+    == (reading == :trusted(:closed) and old @opened_at is some(at) and now - at <= reclose_window)
+  claim if result == :opened { @opened_at == now }
+  claim if result != :opened and @rested == :open { @opened_at == old @opened_at }
+
+  // Every new reading is an event, and a doubtful one is a loss.
+  claim (result is none) == (reading == old @reading)
+  claim if reading is :doubtful(fault) and result is some(event) { event == :lost(fault) }
+  claim @reading == reading
+  claim @since == if result is none { old @since } else { now }
+  claim @is_stalled == (result is none and old @is_stalled)
+
+  // A doubtful reading doesn't change the last trustworthy state, or its time.
+  claim if reading is :doubtful(_) { @last_trusted(now) == (old self).last_trusted(previous) }
+
+  if reading == @reading { return none }
+  event = @event_for(reading, now, reclose_window)
+  match reading {
+    :doubtful(_) => {
+      @before_doubt = @last_trusted(previous)
+      @rested = none
+      @opened_at = none
+    }
+    :trusted(:moving) => {}
+    :trusted(:open) => {
+      @rested = :open
+      if event == :opened { @opened_at = now }
+    }
+    :trusted(:closed) => {
+      @rested = :closed
+      @opened_at = none
+    }
+  }
+
+  @reading = reading
+  @since = now
+  @is_stalled = false
+  event
+}
+
+// What it means for the breaker's reading to change to this one.
+fn Breaker.event_for(self, reading: Reading, now: Moment, reclose_window: Duration) -> Event {
+  state = match reading {
+    :doubtful(fault) => return :lost(fault)
+    :trusted(trusted) => trusted
+  }
+
+  if @reading is :doubtful(_) { return :regained(state, @before_doubt) }
+  if state == :moving { return :moving(@rested) }
+  from = @rested else return :settled(state)
+  if from == state { return :returned(state) }
+  if state == :open { return :opened }
+  if @opened_at is some(at) and now - at <= reclose_window { :reclosed(now - at) } else { :closed }
+}
+
+// Reports a movement once, when the scan at `now` shows that it has gone on for `limit`.
+pub fn Breaker.check_stall(edit self, now: Moment, limit: Duration) -> Event? {
+  claim (result is not none)
+    == (@reading == :trusted(:moving) and now - @since >= limit and not old @is_stalled)
+  claim if result is some(event) { event == :stalled(now - @since) }
+  claim @is_stalled == (old @is_stalled or result is not none)
+  claim identical(self, Breaker { ..old self, is_stalled: @is_stalled })
+
+  if @reading != :trusted(:moving) or @is_stalled or now - @since < limit { return none }
+  @is_stalled = true
+  :stalled(now - @since)
+}
