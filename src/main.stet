@@ -4,11 +4,19 @@ import io
 import system
 import ./change_list
 import ./recording { Damage, Unreadable }
+import ./report { Report }
+import ./timeline { Timing }
 
 // Works out what each circuit breaker did, from a recording of substation status scans.
 type Command =
-  | changes(scans: cli.FileOrDash)           // list the changed bits of every scan
-  | replay(changes: cli.FileOrDash, Replay)  // turn a list of changes back into scans
+  | report(scans: cli.FileOrDash, Thresholds)  // print a timeline and each breaker's last state
+  | changes(scans: cli.FileOrDash)             // list the changed bits of every scan
+  | replay(changes: cli.FileOrDash, Replay)    // turn a list of changes back into scans
+
+data Thresholds {
+  stall: Duration = 1s,     // a movement has stalled once it has lasted this long
+  reclose: Duration = 15s,  // a closing this soon after an opening is automatic
+} where stall > 0s and reclose >= 0s, "--stall has to be above 0, and --reclose can't be negative"
 
 data Replay {
   out: cli.File,  // the file of scans to write
@@ -21,6 +29,25 @@ data WouldOverwrite {}
 
 fn open(file: cli.FileOrDash) -> io.Reader {
   io.reader_or_stdin(file.path()) catch error { fail Unreadable { error } }
+}
+
+// A recorder may well fail in a disturbance, so the scans before any damage still get their report.
+fn print_report(take input: io.Reader, thresholds: Thresholds) {
+  names = recording.read_names(edit input)
+  timing = Timing { stall_limit: thresholds.stall, reclose_window: thresholds.reclose }
+  var report = Report(names, timing)
+  io.with_stdout(add => {
+    recording.each_scan(
+      edit input,
+      names.size,
+      scan => add(report.add(scan)),
+    ) catch Damage(damage) {
+      add(report.ending(damage))
+      fail damage
+    }
+
+    add(report.ending(none))
+  })
 }
 
 fn print_changes(take input: io.Reader) {
@@ -48,6 +75,7 @@ fn save_replay(list: cli.FileOrDash, out: Path) {
 
 fn run(command: Command) {
   match command {
+    :report(scans, thresholds) => print_report(open(scans), thresholds)
     :changes(scans) => print_changes(open(scans))
     :replay(list, options) => save_replay(list, options.out.path())
   }

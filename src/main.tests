@@ -123,3 +123,45 @@ test "a replay that's refused leaves the output alone" with scenarios {
 test "whatever fails, a replay writes the whole file or none of it" with scenarios {
   with_tool(() => check_all_or_nothing("replay - -o out", input: two_breakers_changes))
 }
+
+const storm: [u8] = embed "../examples/storm.txt"
+const storm_report: [u8] = embed "../examples/storm.report"
+
+test "the storm's report, and how the options change it" with scenarios {
+  with_tool(() => {
+    expect run_command("replay - -o storm", input: storm) == CommandResult {}
+    expect run_command("report storm") == CommandResult { stdout: storm_report.utf8_lossy() }
+    expect run_command("report storm --reclose 499ms").stdout.contains("ALDER-1  CLOSED\n")
+    expect run_command("report storm --stall 1001ms").stdout.contains("still moving after 1.1s\n")
+    expect run_command("report storm --stall 0s").exit_code == 2
+  })
+}
+
+test "a recording that's cut anywhere but between scans is never reported as whole" with scenarios {
+  header_size = 14
+  scan_size = 10
+  size = each(0..two_breakers().size)
+  with_tool(() => {
+    result = run_command("report -", input: two_breakers()[..size])
+    whole_scans = max(size - header_size, 0) / scan_size
+    if whole_scans == 0 {
+      expect (result.exit_code, result.stdout) == (1, "")
+    } else if (size - header_size) % scan_size == 0 {
+      expect result.exit_code == 0 and not result.stdout.contains("INCOMPLETE")
+    } else {
+      note = "scan {whole_scans + 1} is cut short. This report stops at scan {whole_scans}."
+      expect result.exit_code == 1
+      expect result.stdout.contains("\nINCOMPLETE: {note}\n\nLAST TRUSTWORTHY STATES")
+    }
+  })
+}
+
+test "a damaged byte gives a report or a message, and never a panic" (position: u16, new_byte: u8)
+    with scenarios {
+  var file = two_breakers()
+  file[Int(position) % file.size] = new_byte
+  with_tool(() => {
+    result = run_command("report -", input: file)
+    expect result.exit_code == if result.stderr.is_empty() { 0 } else { 1 }
+  })
+}
