@@ -26,5 +26,13 @@ diff expected out
 expect_exit 2 "$PROGRAM" changes missing
 expect_text err 'no such file or folder'
 
+expect_exit 3 "$PROGRAM" replay expected -o missing/scans
+expect_text err "can't write the output"
+
+if [ -w /dev/full ]; then
+  expect_exit 3 sh -c '"$PROGRAM" report in > /dev/full'
+  expect_text err "can't write the output"
+fi
+
 expect_exit 0 "$PROGRAM" --help
 expect_text out usage

@@ -1,0 +1,43 @@
+#!/bin/sh
+# Runs every command on 10,000 scans of 20,003 breakers (200 MB), with a known number of each event.
+set -eu
+
+# In each of 900 rounds, one breaker trips and recloses, one stalls, and one loses its link.
+awk 'function change(breaker, bits) { lines[++count] = "  B" breaker " " bits }
+BEGIN {
+  for (scan = 0; scan < 10000; scan++) {
+    count = 0
+    if (scan == 0) for (breaker = 0; breaker < 20003; breaker++) change(breaker, "closed")
+    round = int(scan / 10); phase = scan % 10
+    if (round < 900) {
+      if (phase == 1) { change(round * 7, "open"); change(7000 + round * 7, "moving") }
+      if (phase == 1) change(20002 - round * 7, "open+unreliable")
+      if (phase == 6) { change(round * 7, "closed"); change(20002 - round * 7, "closed") }
+    }
+
+    ms = scan * 20
+    printf "scan 2027-01-07T09:%02d:%02d.%03dZ%s\n", int(ms / 60000), int(ms / 1000) % 60, ms % 1000,
+      (count > 1 ? " (order unknown)" : "")
+    for (i = 1; i <= count; i++) print lines[i]
+  }
+}' > list
+
+"$PROGRAM" replay list -o scans
+"$PROGRAM" changes scans > extracted
+cmp list extracted
+
+cat > expected <<'END'
+TOTALS, for 20,003 breakers in 10,000 scans
+  openings                900
+  automatic reclosures    900
+  other closings          0
+  stalled movements       900
+  communication losses    900
+  contradictory readings  0
+END
+"$PROGRAM" report scans > report
+tail -n 7 report | diff expected -
+
+# A pipe hands over the scans in pieces of other sizes.
+cat scans | "$PROGRAM" report - > piped
+cmp report piped
