@@ -18,4 +18,24 @@ SPEC.md is a brief, so these were decided here. Each is worth a look by the owne
 4. No opening, reclosure, stall or communication loss that the scans show is left out, and the bits
    that don't matter never add one.
 5. A breaker's last trustworthy state is what its latest trustworthy reading said, at that time.
-6. A damaged recording is never passed off as a whole one.
+6. A recording that stops inside a scan, or whose times go back, is never passed off as a whole one.
+
+## Other rules
+- The events of one scan are listed in the order of the file's names, which says nothing about time.
+- The start of a movement is an event of its own, so two breakers that began to move in the same scan
+  are shown together, even if one finishes first.
+- Durations, and a state's "since", go by the first scan that showed a reading. So they're only as exact
+  as the scans are frequent.
+- The first scan is a starting point. A breaker that's open there hasn't been seen to open, so its closing
+  isn't a reclosure. One that's moving, unreliable or contradictory there is reported.
+- A reading that can't be trusted ends the reclosing window, and starts the time for a stall again.
+- A movement whose start wasn't seen, or that ends where it began, isn't an operation.
+- A breaker that's unreliable, then contradictory, then unreliable again has lost communication twice.
+- Two scans may have the same time, and then the file gives their order. A scan that's older than the one
+  before it is damage, and nothing after it is read.
+- A file of scans has no checksum or count. So a changed status byte is believed, and a file that's cut
+  exactly between two scans is a shorter recording.
+- In a list of changes, empty lines and lines that start with `#` are skipped. Times have exactly three
+  decimals and a Z, and `blank` stands for no bits. A breaker can't be in one scan twice.
+- `replay` writes the upper four bits as zeros. It replaces its output only if the whole list is valid,
+  and never replaces the list that it was given by name.
