@@ -1,4 +1,5 @@
 // Builds files of scans from README.md's description, with none of the program's code.
+import random
 
 // 2027-01-07T09:00:00Z
 pub const start_ms = 1_799_312_400_000
@@ -9,6 +10,44 @@ pub fn scan_file(names: [Text], scans: [(Int, List<u8>)]) -> List<u8> {
   for (ms, bytes) in scans {
     file.put_le64(u64.wrap(start_ms + ms))
     file.extend(bytes)
+  }
+
+  file
+}
+
+// Names of many lengths, which may be out of order.
+fn any_names(edit rng: random.Rng, count: Size) -> List<Text> {
+  longest = [1, 8, 40][rng.below(3)]
+  var names = List.filled_by(count, i => i.zero_pad(3) + "x".repeat(rng.below(longest)))
+  if rng.below(2) == 0 { rng.shuffle(edit names) }
+  names
+}
+
+const pauses_ms = [0, 1, 20, 20, 20, 480, 1000, 15_000, 3_599_999, 86_400_000, 40_000_000_000]
+
+// A recording in which a few breakers are busy, and now and then many change at once. The upper
+// bits are noise. One in three is damaged, by a cut or a changed byte.
+pub fn any_recording(edit rng: random.Rng, breaker_count: Size, scan_count: Size) -> List<u8> {
+  require breaker_count > 0
+
+  busy = List.filled_by(3, _ => rng.below(breaker_count)) + [breaker_count - 1]
+  var bits = List.filled(breaker_count, u8(2)), scans = List<(Int, List<u8>)>(), now = 0
+  for _ in 0..scan_count {
+    now += pauses_ms[rng.below(pauses_ms.size)]
+    for _ in 0..rng.below(3) { bits[busy[rng.below(busy.size)]] = u8(1) << rng.below(4) }
+    if rng.below(8) == 0 {
+      for _ in 0..rng.below(30) { bits[rng.below(breaker_count)] = u8(rng.below(16)) }
+    }
+
+    noise = rng.bytes(breaker_count)
+    scans.push((now, List.filled_by(breaker_count, i => bits[i] | (noise[i] & 0xf0))))
+  }
+
+  var file = scan_file(any_names(edit rng, breaker_count), scans)
+  match rng.below(6) {
+    0 => file.truncate(rng.below(file.size))
+    1 => file[rng.below(file.size)] = u8(rng.below(256))
+    else => {}
   }
 
   file

@@ -1,9 +1,10 @@
 // These tests run the real main on a simulated machine.
 import random
 import server/scenarios {
-  CommandResult, check_all_or_nothing, read_file_bytes, run_command, start_command,
+  CommandResult, check_all_or_nothing, read_file_bytes, run_command, start_command, write_file,
 }
-import ./helpers { scan_file, start_ms }
+import ./helpers { any_recording, scan_file, start_ms }
+import ./plain
 
 fn two_breakers() -> List<u8> {
   scan_file(["A", "B"], [(0, [0x02, 0x12]), (20, [0x82, 0xe2]), (40, [0x02, 0x0a])])
@@ -164,4 +165,34 @@ test "a damaged byte gives a report or a message, and never a panic" (position: 
     result = run_command("report -", input: file)
     expect result.exit_code == if result.stderr.is_empty() { 0 } else { 1 }
   })
+}
+
+fn result_of(printed: plain.Printed) -> CommandResult {
+  message = printed.damage else return CommandResult { stdout: printed.text }
+  CommandResult { ..refusal(message), stdout: printed.text }
+}
+
+// Runs both commands on a file, and on a pipe.
+fn expect_plain_answers(file: [u8]) {
+  listed = result_of(plain.changes_of(file))
+  reported = result_of(plain.report_of(file, Timing { stall_limit: 1s, reclose_window: 15s }))
+  with_tool(() => {
+    write_file("scans", file)
+    expect run_command("changes scans") == listed
+    expect run_command("changes -", input: file) == listed
+    expect run_command("report scans") == reported
+    expect run_command("report -", input: file) == reported
+  })
+}
+
+test "the storm gets the plain version's answers" with scenarios {
+  var replayer = change_list.Replayer(), file = List<u8>()
+  for line in storm.lines() { file.append(replayer.add_line(line)) }
+  expect_plain_answers(file + replayer.finish())
+}
+
+test "any recording gets the plain version's answers" (seed: u64) with scenarios {
+  var rng = random.new(seed)
+  breaker_count = 1 + rng.below([4, 300][rng.below(2)])
+  expect_plain_answers(any_recording(edit rng, breaker_count, rng.below(30)))
 }
