@@ -5,7 +5,9 @@
 //       BIRCH-2 closed+unreliable
 import time
 import ./changes { Change }
-import ./recording { Damage, Scan }
+import ./output { Output }
+import ./recording { Damage, Printer, Scan }
+import ./stamps { Stamper }
 import ./status { Bits }
 
 table Flag   | bit: u8 {
@@ -25,17 +27,29 @@ fn bits_text(bits: Bits) -> Text {
 
 const bits_texts: List<Text> = List.filled_by(16, bits => bits_text(u8(bits)))
 
-pub fn scan_text(names: [Text], scan: Scan) -> Text {
-  note = if scan.changes.size > 1 { order_note } else { "" }
-  var text = "scan {time.format_ms(scan.time)}{note}\n"
-  for change in scan.changes {
-    text.add("  {names[change.breaker]} {bits_texts[change.bits]}\n")
+// Prints the list, a scan at a time.
+pub type Lister { names: List<Text>, stamper: Stamper = Stamper() }
+
+pub fn Lister.new(take names: List<Text>) -> Lister { Lister { names } }
+
+pub Lister is Printer {
+  fn add(edit self, scan: Scan, edit out: Output) {
+    stamp = @stamper.stamp(scan.time)
+    out.text.add("scan {stamp.text()}")
+    if scan.changes.size > 1 { out.text.add(order_note) }
+    out.text.push('\n')
+    for change in scan.changes {
+      out.text.add("  {@names[change.breaker]} {bits_texts[change.bits]}\n")
+      out.flush_if_full()
+    }
+
+    out.flush_if_full()
   }
 
-  text
+  fn finish(edit self, _damage: Damage?, edit _out: Output) {}
 }
 
-// A time has to be written as `scan_text` writes it, so that none is rounded.
+// A time has to be written as a Lister writes it, so that none is rounded.
 fn parse_time(text: [u8]) -> Moment? {
   moment = try time.parse(text)
   if time.format_ms(moment).bytes != text { return none }

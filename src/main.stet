@@ -31,30 +31,15 @@ fn open(file: cli.FileOrDash) -> io.Reader {
   io.reader_or_stdin(file.path()) catch error { fail Unreadable { error } }
 }
 
-// A recorder may well fail in a disturbance, so the scans before any damage still get their report.
 fn print_report(take input: io.Reader, thresholds: Thresholds) {
   names = recording.read_names(edit input)
   timing = Timing { stall_limit: thresholds.stall, reclose_window: thresholds.reclose }
-  var report = Report(names, timing)
-  io.with_stdout(add => {
-    recording.each_scan(
-      edit input,
-      names.size,
-      scan => add(report.add(scan)),
-    ) catch Damage(damage) {
-      add(report.ending(damage))
-      fail damage
-    }
-
-    add(report.ending(none))
-  })
+  recording.print_scans(input, names.size, Report(names, timing))
 }
 
 fn print_changes(take input: io.Reader) {
   names = recording.read_names(edit input)
-  io.with_stdout(add => {
-    recording.each_scan(edit input, names.size, scan => add(change_list.scan_text(names, scan)))
-  })
+  recording.print_scans(input, names.size, change_list.Lister(names))
 }
 
 // A mistake in the list leaves `out` alone, since a part of a recording would look like a whole

@@ -5,6 +5,7 @@
 //     a status byte for each breaker, in the order of the names.
 import io
 import ./changes { Change }
+import ./output { Output }
 
 const signature = "BRKSCAN1\n"
 const time_size = 8
@@ -20,6 +21,14 @@ pub data Damage { message: Text }
 
 // The input couldn't be read. It's wrapped so that it isn't taken for a failure to write.
 pub data Unreadable { error: io.Error }
+
+// What a command makes of the scans.
+pub trait Printer {
+  add(edit self, scan: Scan, edit out: Output) fails io.Error
+
+  // Follows the last scan. `damage` is what stopped the scans early, if anything did.
+  finish(edit self, damage: Damage?, edit out: Output) fails io.Error
+}
 
 // A name is one printable word, so it can't forge a line of a report or a list of changes.
 pub fn parse_name(word: [u8]) -> Str? {
@@ -61,12 +70,32 @@ pub fn read_names(edit input: io.Reader) -> List<Text> {
   names.keys()
 }
 
-// Passes on each scan that follows the names. Only one is held in memory at a time, and those
-// before any damage are passed on before the call fails.
-pub fn each_scan<E>(edit input: io.Reader, breaker_count: Size, handle: fn(Scan) fails E) {
+// Prints the scans that follow the names. A recorder may well fail in a disturbance, so those
+// before any damage are printed, and finished, before the call fails.
+pub fn print_scans<P: Printer>(take input: io.Reader, breaker_count: Size, take printer: P) {
+  var out = Output()
+  add_scans(edit input, breaker_count, edit printer, edit out) catch failure {
+    if failure is Damage(damage) { printer.finish(damage, edit out) }
+    out.flush()
+    fail failure
+  }
+
+  printer.finish(none, edit out)
+  out.flush()
+}
+
+fn add_scans<P: Printer>(
+  edit input: io.Reader,
+  breaker_count: Size,
+  edit printer: P,
+  edit out: Output,
+) {
   scan_size = time_size + breaker_count
   var known = changes.before_first_scan(breaker_count), number = 1, previous = Moment.epoch()
-  while fill(edit input, scan_size) > 0 {
+  loop {
+    // A pipe may keep us waiting, so what it has sent so far is printed first.
+    if input.size() is none and input.buffered().size < scan_size { out.flush() }
+    if fill(edit input, scan_size) == 0 { break }
     bytes = input.buffered().slice(0, scan_size)
       else fail Damage { message: "scan {number} is cut short" }
 
@@ -80,7 +109,7 @@ pub fn each_scan<E>(edit input: io.Reader, breaker_count: Size, handle: fn(Scan)
     found = changes.extract(known, bytes[time_size..])
     changes.replay(edit known, found)
     input.skip(scan_size)
-    handle(Scan { number, time, changes: found })
+    printer.add(Scan { number, time, changes: found }, edit out)
     number += 1
     previous = time
   }

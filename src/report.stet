@@ -1,9 +1,10 @@
 // The account that the control room reads: a timeline, each breaker's state, and the totals.
-import time { format_ms }
 import ./breaker { Breaker, Event }
-import ./recording { Damage, Scan }
+import ./output { Output }
+import ./recording { Damage, Printer, Scan }
+import ./stamps { Stamper }
 import ./status { Fault }
-import ./timeline { Step, Timeline, Timing }
+import ./timeline { Entry, Step, Timeline, Timing }
 
 // A longer name sticks out of its column, so that it doesn't widen every line.
 const max_column_width = 24
@@ -19,61 +20,80 @@ data Totals {
   contradictions: Int = 0,
 }
 
-pub type Report { names: List<Text>, timeline: Timeline, totals: Totals = Totals {} }
+pub type Report {
+  names: List<Text>,
+  timeline: Timeline,
+  totals: Totals = Totals {},
+  stamper: Stamper = Stamper(),
+}
 
 pub fn Report.new(names: [Text], timing: Timing) -> Report {
   width = min(names.map(name => name.size).max() else 0, max_column_width)
   Report { names: names.map(name => name.pad_end(width)), timeline: Timeline(timing) }
 }
 
-// Returns what this scan adds to the timeline, which is usually nothing.
-pub fn Report.add(edit self, scan: Scan) -> Text {
-  step = @timeline.add(scan)
-  for entry in step.entries { @totals.count(entry.event) }
-  @totals.scans += 1
-  title = if step.after is none { "TIMELINE\n" } else { "" }
-  title + step_text(@names, step)
-}
-
-// Returns all that follows the timeline. `damage` is what stopped the scans early, if anything did.
-pub fn Report.ending(self, damage: Damage?) -> Text {
-  latest = @timeline.latest else return ""
-  var text = if @totals.events == 0 { "Nothing happened.\n" } else { "" }
-  if damage is some(found) {
-    text.add("\nINCOMPLETE: {found.message}. This report stops at scan {@totals.scans}.\n")
+pub Report is Printer {
+  // Prints what this scan adds to the timeline, if anything.
+  fn add(edit self, scan: Scan, edit out: Output) {
+    step = @timeline.add(scan)
+    for entry in step.entries { @totals.count(entry.event) }
+    @totals.scans += 1
+    if step.after is none { out.text.add("TIMELINE\n") }
+    add_step(edit out.text, edit @stamper, @names, step)
+    out.flush_if_full()
   }
 
-  text.add("\nLAST TRUSTWORTHY STATES, as of {format_ms(latest)}\n")
-  for index, breaker in @timeline.breakers {
-    text.add("  {@names[index]}  {state_text(breaker, latest)}\n")
-  }
+  // Prints all that follows the timeline.
+  fn finish(edit self, damage: Damage?, edit out: Output) {
+    latest = @timeline.latest else return
+    if @totals.events == 0 { out.text.add("Nothing happened.\n") }
+    if damage is some(found) {
+      out.text.add("\nINCOMPLETE: {found.message}. This report stops at scan {@totals.scans}.\n")
+    }
 
-  text + @totals.text(@names.size)
+    stamp = @stamper.stamp(latest)
+    out.text.add("\nLAST TRUSTWORTHY STATES, as of {stamp.text()}\n")
+    for index, breaker in @timeline.breakers {
+      out.text.add("  {@names[index]}  ")
+      add_state(edit out.text, edit @stamper, breaker, latest)
+      out.flush_if_full()
+    }
+
+    out.text.add(@totals.text(@names.size))
+  }
 }
 
-fn step_text(names: [Text], step: Step) -> Text {
+const order_unknown = " (order unknown)\n"
+
+fn add_step(edit text: Text, edit stamper: Stamper, names: [Text], step: Step) {
+  if step.entries.is_empty() { return }
+  add_heading(edit text, edit stamper, step)
+  add_entries(edit text, edit stamper, names, step.entries)
+}
+
+fn add_entries(edit text: Text, edit stamper: Stamper, names: [Text], entries: [Entry]) {
   // Several events of one scan always stand under a heading that says their order is unknown.
-  claim if step.entries.size > 1 { result.starts_with(heading(step)) }
+  proved require if entries.size > 1 { text.ends_with(order_unknown) }
+  tested claim text.starts_with(old text)
 
-  if step.entries.is_empty() { return "" }
-  var lines = ""
-  for entry in step.entries {
-    lines.add("  {names[entry.breaker]}  {event_text(entry.event)}\n")
+  for entry in entries {
+    text.add("  {names[entry.breaker]}  ")
+    add_event(edit text, edit stamper, entry.event)
   }
-
-  heading(step) + lines
 }
 
-fn heading(step: Step) -> Text {
-  claim if step.entries.size > 1 { result.ends_with(" (order unknown)\n") }
+fn add_heading(edit text: Text, edit stamper: Stamper, step: Step) {
+  tested claim if step.entries.size > 1 { text.ends_with(order_unknown) }
 
-  when = match step.after {
-    some(previous) => "between {format_ms(previous)} and {format_ms(step.time)}"
-    none => "already so at {format_ms(step.time)}"
+  now = stamper.stamp(step.time)
+  if step.after is some(previous) {
+    before = stamper.stamp(previous)
+    text.add("scan {step.number}, between {before.text()} and {now.text()}")
+  } else {
+    text.add("scan {step.number}, already so at {now.text()}")
   }
 
-  start = "scan {step.number}, {when}"
-  if step.entries.size > 1 { start + " (order unknown)\n" } else { start + "\n" }
+  if step.entries.size > 1 { text.add(order_unknown) } else { text.push('\n') }
 }
 
 table fault_text(fault: Fault) -> Str {
@@ -81,35 +101,43 @@ table fault_text(fault: Fault) -> Str {
   :contradictory => "READING CONTRADICTORY"
 }
 
-fn event_text(event: Event) -> Text {
+fn add_event(edit text: Text, edit stamper: Stamper, event: Event) {
   match event {
-    :moving(some(from)) => "began to move from {from.name}"
-    :moving(none) => "moving"
-    :opened => "OPENED"
-    :closed => "CLOSED"
-    :reclosed(open_for) => "RECLOSED automatically, {open_for} after it opened"
-    :returned(state) => "went back to {state.name} without operating"
-    :settled(state) => "came to rest {state.name}; where it started is unknown"
-    :stalled(moving_for) => "STALLED, still moving after {moving_for}"
-    :lost(fault) => fault_text(fault)
-    :regained(state, none) => "first trustworthy reading: {state.name}"
+    :moving(some(from)) => text.add("began to move from {from.name}\n")
+    :moving(none) => text.add("moving\n")
+    :opened => text.add("OPENED\n")
+    :closed => text.add("CLOSED\n")
+    :reclosed(open_for) => text.add("RECLOSED automatically, {open_for} after it opened\n")
+    :returned(state) => text.add("went back to {state.name} without operating\n")
+    :settled(state) => text.add("came to rest {state.name}; where it started is unknown\n")
+    :stalled(moving_for) => text.add("STALLED, still moving after {moving_for}\n")
+    :lost(fault) => text.add("{fault_text(fault)}\n")
+    :regained(state, none) => text.add("first trustworthy reading: {state.name}\n")
     :regained(state, some(before)) if state == before.state =>
-      "trustworthy again: {state.name}, as when last seen"
-    :regained(state, some(before)) =>
-      "trustworthy again: {state.name}; changed unseen from {before.state.name} some time after "
-        + format_ms(before.time)
+      text.add("trustworthy again: {state.name}, as when last seen\n")
+    :regained(state, some(before)) => {
+      seen = stamper.stamp(before.time)
+      text.add("trustworthy again: {state.name}; changed unseen from {before.state.name}")
+      text.add(" some time after {seen.text()}\n")
+    }
   }
 }
 
-fn state_text(breaker: Breaker, latest: Moment) -> Text {
-  since = format_ms(breaker.since)
+fn add_state(edit text: Text, edit stamper: Stamper, breaker: Breaker, latest: Moment) {
+  since = stamper.stamp(breaker.since)
   match breaker.reading {
-    :trusted(state) if breaker.is_stalled => "{state.name} since {since}, STALLED"
-    :trusted(state) => "{state.name} since {since}"
+    :trusted(state) if breaker.is_stalled =>
+      text.add("{state.name} since {since.text()}, STALLED\n")
+    :trusted(state) => text.add("{state.name} since {since.text()}\n")
     :doubtful(fault) => {
-      doubt = "{fault_text(fault)} since {since}"
-      last = breaker.last_trusted(latest) else return "unknown; {doubt}"
-      "{last.state.name} when last seen at {format_ms(last.time)}; {doubt}"
+      if breaker.last_trusted(latest) is some(last) {
+        seen = stamper.stamp(last.time)
+        text.add("{last.state.name} when last seen at {seen.text()}")
+      } else {
+        text.add("unknown")
+      }
+
+      text.add("; {fault_text(fault)} since {since.text()}\n")
     }
   }
 }

@@ -1,21 +1,23 @@
 import random
+import system { FakeStdout }
 import ./changes
 
 // Takes the status bytes of scans that are a second apart.
 fn report_of(names: [Text], scans: [List<u8>]) -> Text {
-  var report = Report(names, Timing { stall_limit: 2s, reclose_window: 3s }), text = ""
+  var report = Report(names, Timing { stall_limit: 2s, reclose_window: 3s }), out = Output()
   var known = changes.before_first_scan(names.size)
-  for index, bytes in scans {
-    found = changes.extract(known, bytes)
-    changes.replay(edit known, found)
-    text.add(report.add(Scan {
-      number: index + 1,
-      time: Moment.from_seconds(index),
-      changes: found,
-    }))
-  }
+  with Stdout = FakeStdout.new() {
+    for index, bytes in scans {
+      found = changes.extract(known, bytes)
+      changes.replay(edit known, found)
+      scan = Scan { number: index + 1, time: Moment.from_seconds(index), changes: found }
+      report.add(scan, edit out)
+    }
 
-  text + report.ending(none)
+    report.finish(none, edit out)
+    out.flush()
+    Stdout.out.utf8_lossy()
+  }
 }
 
 test "the wording of the events and states that the storm doesn't have" {
