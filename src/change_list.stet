@@ -6,7 +6,8 @@
 import time
 import ./changes { Change }
 import ./output { Output }
-import ./recording { Damage, Printer, Scan }
+import ./playback { Printer }
+import ./recording { Damage, Scan }
 import ./stamps { Stamper }
 import ./status { Bits }
 

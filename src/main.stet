@@ -3,6 +3,7 @@ import cli
 import io
 import system
 import ./change_list
+import ./playback
 import ./recording { Damage, Unreadable }
 import ./report { Report }
 import ./timeline { Timing }
@@ -34,12 +35,12 @@ fn open(file: cli.FileOrDash) -> io.Reader {
 fn print_report(take input: io.Reader, thresholds: Thresholds) {
   names = recording.read_names(edit input)
   timing = Timing { stall_limit: thresholds.stall, reclose_window: thresholds.reclose }
-  recording.print_scans(input, names.size, Report(names, timing))
+  playback.print_scans(input, names.size, Report(names, timing))
 }
 
 fn print_changes(take input: io.Reader) {
   names = recording.read_names(edit input)
-  recording.print_scans(input, names.size, change_list.Lister(names))
+  playback.print_scans(input, names.size, change_list.Lister(names))
 }
 
 // A mistake in the list leaves `out` alone, since a part of a recording would look like a whole

@@ -2,7 +2,7 @@
 // whole file, compares a byte at a time, and leaves every time and number to the library.
 import time { format_ms }
 import ./breaker { Breaker, Event }
-import ./changes
+import ./changes { Change }
 import ./recording { Scan }
 import ./status { Fault }
 import ./timeline { Step, Timeline, Timing }
@@ -10,7 +10,8 @@ import ./timeline { Step, Timeline, Timing }
 // What a command printed, and the damage that stopped it, if any did.
 pub data Printed { text: Text, damage: Text? }
 
-data Contents { names: List<Text> = [], scans: List<Scan> = [], damage: Text? = none }
+data Held { number: Int, time: Moment, changes: List<Change> }
+data Contents { names: List<Text> = [], scans: List<Held> = [], damage: Text? = none }
 
 // Adds the names to `contents` and moves `at` past them, or returns what's wrong with them.
 fn read_names(file: [u8], edit at: Int, edit contents: Contents) -> Text? {
@@ -51,7 +52,7 @@ fn read_scans(bytes: [u8], edit contents: Contents) -> Text? {
 
     found = changes.plain_extract(known, scan[8..])
     changes.replay(edit known, found)
-    contents.scans.push(Scan { number, time: moment, changes: found })
+    contents.scans.push(Held { number, time: moment, changes: found })
   }
 
   if bytes.is_empty() { "there are no scans" } else { none }
@@ -158,7 +159,7 @@ pub fn report_of(file: [u8], timing: Timing) -> Printed {
   names = contents.names.map(name => name.pad_end(width))
   var timeline = Timeline(timing), events = List<Event>(), text = "TIMELINE\n"
   for scan in contents.scans {
-    step = timeline.add(scan)
+    step = timeline.add(Scan { number: scan.number, time: scan.time, changes: scan.changes })
     if not step.entries.is_empty() { text.add(heading(step)) }
     for entry in step.entries {
       text.add("  {names[entry.breaker]}  {event_text(entry.event)}\n")

@@ -5,30 +5,21 @@
 //     a status byte for each breaker, in the order of the names.
 import io
 import ./changes { Change }
-import ./output { Output }
 
 const signature = "BRKSCAN1\n"
-const time_size = 8
+pub const time_size = 8
 
 // The last millisecond of the year 9999, after which a time can't be printed.
 const latest_ms = 253_402_300_799_999
 
 // A scan, as it differs from the one before. The first is number 1, and lists every breaker.
-pub data Scan { number: Int, time: Moment, changes: List<Change> }
+pub data Scan { number: Int, time: Moment, changes: [Change] }
 
 // The input was read, and isn't what it should be.
 pub data Damage { message: Text }
 
 // The input couldn't be read. It's wrapped so that it isn't taken for a failure to write.
 pub data Unreadable { error: io.Error }
-
-// What a command makes of the scans.
-pub trait Printer {
-  add(edit self, scan: Scan, edit out: Output) fails io.Error
-
-  // Follows the last scan. `damage` is what stopped the scans early, if anything did.
-  finish(edit self, damage: Damage?, edit out: Output) fails io.Error
-}
 
 // A name is one printable word, so it can't forge a line of a report or a list of changes.
 pub fn parse_name(word: [u8]) -> Str? {
@@ -40,7 +31,7 @@ pub fn time_from_ms(ms: Int) -> Moment? {
   if 0 <= ms <= latest_ms { Moment.from_ms(ms) } else { none }
 }
 
-fn fill(edit input: io.Reader, size: Size) -> Int {
+pub fn fill(edit input: io.Reader, size: Size) -> Int {
   claim if succeeds { result == input.buffered().size }
 
   input.fill(size) catch error { fail Unreadable { error } }
@@ -68,53 +59,6 @@ pub fn read_names(edit input: io.Reader) -> List<Text> {
 
   if names.is_empty() { fail Damage { message: "there are no breakers" } }
   names.keys()
-}
-
-// Prints the scans that follow the names. A recorder may well fail in a disturbance, so those
-// before any damage are printed, and finished, before the call fails.
-pub fn print_scans<P: Printer>(take input: io.Reader, breaker_count: Size, take printer: P) {
-  var out = Output()
-  add_scans(edit input, breaker_count, edit printer, edit out) catch failure {
-    if failure is Damage(damage) { printer.finish(damage, edit out) }
-    out.flush()
-    fail failure
-  }
-
-  printer.finish(none, edit out)
-  out.flush()
-}
-
-fn add_scans<P: Printer>(
-  edit input: io.Reader,
-  breaker_count: Size,
-  edit printer: P,
-  edit out: Output,
-) {
-  scan_size = time_size + breaker_count
-  var known = changes.before_first_scan(breaker_count), number = 1, previous = Moment.epoch()
-  loop {
-    // A pipe may keep us waiting, so what it has sent so far is printed first.
-    if input.size() is none and input.buffered().size < scan_size { out.flush() }
-    if fill(edit input, scan_size) == 0 { break }
-    bytes = input.buffered().slice(0, scan_size)
-      else fail Damage { message: "scan {number} is cut short" }
-
-    time = time_from_ms(Int.wrap(bytes.load_le64(0)))
-      else fail Damage { message: "the time of scan {number} isn't in the years 1970 to 9999" }
-
-    if time < previous {
-      fail Damage { message: "scan {number} is older than the one before it" }
-    }
-
-    found = changes.extract(known, bytes[time_size..])
-    changes.replay(edit known, found)
-    input.skip(scan_size)
-    printer.add(Scan { number, time, changes: found }, edit out)
-    number += 1
-    previous = time
-  }
-
-  if number == 1 { fail Damage { message: "there are no scans" } }
 }
 
 pub fn header_bytes(names: [Text]) -> List<u8> { concat([signature, names.join("\n"), "\n\n"]) }

@@ -1,7 +1,8 @@
 // The account that the control room reads: a timeline, each breaker's state, and the totals.
 import ./breaker { Breaker, Event }
 import ./output { Output }
-import ./recording { Damage, Printer, Scan }
+import ./playback { Printer }
+import ./recording { Damage, Scan }
 import ./stamps { Stamper }
 import ./status { Fault }
 import ./timeline { Entry, Step, Timeline, Timing }

@@ -8,7 +8,7 @@ fn report_of(names: [Text], scans: [List<u8>]) -> Text {
   var known = changes.before_first_scan(names.size)
   with Stdout = FakeStdout.new() {
     for index, bytes in scans {
-      found = changes.extract(known, bytes)
+      found = changes.plain_extract(known, bytes)
       changes.replay(edit known, found)
       scan = Scan { number: index + 1, time: Moment.from_seconds(index), changes: found }
       report.add(scan, edit out)

@@ -99,7 +99,7 @@ test "the timeline agrees with the model" (seed: u64, stall: Milliseconds, windo
       }
     }
 
-    found = changes.extract(known, bytes)
+    found = changes.plain_extract(known, bytes)
     changes.replay(edit known, found)
     expect timeline.add(Scan { number, time, changes: found })
       == Step { number, after, time, entries }
