@@ -1,6 +1,8 @@
-// Reduces a run of scans to their times and their changes.
+// Reduces a run of scans to their times and their changes. Any run of a file can be done by itself.
+import io
 import ./changes { Extracted }
 import ./recording { time_size }
+import ./status { relevant }
 
 // Scans that follow one another. Their times haven't been checked yet.
 pub type Batch { pub readonly times: List<Int> = [], pub readonly found: Extracted = Extracted {} }
@@ -22,3 +24,60 @@ pub fn Batch.add(edit self, edit known: [u8], bytes: [u8], enough: Size) -> Size
   for at in 0..used by scan_size { @times.push(Int.wrap(bytes.load_le64(at))) }
   used
 }
+
+// How the work on a file is divided. No choice of these changes an answer.
+pub data Sizes {
+  // Each read is compared while it's still in its core's cache.
+  read_bytes: Size = 256 * 1024,
+  batch_bytes: Size = 8 * 1024 * 1024,
+  // A batch also has to read the scan before it, so it takes at least this many of its own.
+  min_scans: Size where it > 0 = 16,
+  // These two bound the memory of the batches that are waiting for their turn.
+  max_scans: Size where it > 0 = 4096,
+  enough_changes: Size where it > 0 = 64 * 1024,
+}
+
+// Where the whole scans are in a file. They're counted from 0.
+pub data Layout { start: Size, breaker_count: Size, scan_count: Size }
+
+pub data Span { first: Size, end: Size } where first < end
+
+// Divides all the scans into the spans that each make a batch.
+pub fn Layout.spans(self, sizes: Sizes) -> List<Span> {
+  fitting = sizes.batch_bytes / (time_size + @breaker_count)
+  step = max(sizes.min_scans, min(fitting, sizes.max_scans))
+  List.filled_by(@scan_count.ceil_div(step), index => {
+    Span { first: index * step, end: min((index + 1) * step, @scan_count) }
+  })
+}
+
+// A batch from the start of `span`. It stops short if it has enough changes, or at an error.
+pub data Attempt { span: Span, batch: Batch, error: io.Error? }
+
+pub fn read(file: io.File, layout: Layout, span: Span, sizes: Sizes) -> Attempt {
+  var batch = Batch()
+  batch.read(file, layout, span, sizes) catch error { return Attempt { span, batch, error } }
+  Attempt { span, batch, error: none }
+}
+
+fn Batch.read(edit self, file: io.File, layout: Layout, span: Span, sizes: Sizes) {
+  scan_size = time_size + layout.breaker_count
+  end = layout.start + span.end * scan_size
+  var at = layout.start + span.first * scan_size
+  var known = changes.before_first_scan(layout.breaker_count)
+  if span.first > 0 {
+    if file.read_at(at - known.size, edit known) < known.size { fail shrunk(file) }
+    for edit byte in known { byte = relevant(byte) }
+  }
+
+  var buffer = List.filled(min(max(sizes.read_bytes / scan_size, 1) * scan_size, end - at), u8(0))
+  while at < end and @found.changes.size < sizes.enough_changes {
+    wanted = min(buffer.size, end - at)
+    size = file.read_at(at, edit buffer[..wanted])
+    if size < scan_size { fail shrunk(file) }
+    at += @add(edit known, buffer[..size], sizes.enough_changes)
+  }
+}
+
+// This is what an io.Reader says of a file that has become shorter since it was opened.
+fn shrunk(file: io.File) -> io.Error { file.error(:busy) }

@@ -4,7 +4,7 @@ import io
 import system
 import ./change_list
 import ./playback
-import ./recording { Damage, Unreadable }
+import ./recording { Damage, Input, Unreadable }
 import ./report { Report }
 import ./timeline { Timing }
 
@@ -28,25 +28,22 @@ Replay is cli.Cli { out as "-o --out FILE" }
 
 data WouldOverwrite {}
 
-fn open(file: cli.FileOrDash) -> io.Reader {
-  io.reader_or_stdin(file.path()) catch error { fail Unreadable { error } }
-}
-
-fn print_report(take input: io.Reader, thresholds: Thresholds) {
-  names = recording.read_names(edit input)
+fn print_report(take input: Input, thresholds: Thresholds) {
+  names = recording.read_names(edit input.reader)
   timing = Timing { stall_limit: thresholds.stall, reclose_window: thresholds.reclose }
   playback.print_scans(input, names.size, Report(names, timing))
 }
 
-fn print_changes(take input: io.Reader) {
-  names = recording.read_names(edit input)
+fn print_changes(take input: Input) {
+  names = recording.read_names(edit input.reader)
   playback.print_scans(input, names.size, change_list.Lister(names))
 }
 
 // A mistake in the list leaves `out` alone, since a part of a recording would look like a whole
 // one.
 fn save_replay(list: cli.FileOrDash, out: Path) {
-  var input = open(list), replayer = change_list.Replayer()
+  var input = io.reader_or_stdin(list.path()) catch error { fail Unreadable { error } }
+  var replayer = change_list.Replayer()
   if list.path() is some(path) and io.is_same_file(path, out) { fail WouldOverwrite {} }
   io.save_or_print(out, add => {
     loop {
@@ -61,8 +58,8 @@ fn save_replay(list: cli.FileOrDash, out: Path) {
 
 fn run(command: Command) {
   match command {
-    :report(scans, thresholds) => print_report(open(scans), thresholds)
-    :changes(scans) => print_changes(open(scans))
+    :report(scans, thresholds) => print_report(recording.open(scans.path()), thresholds)
+    :changes(scans) => print_changes(recording.open(scans.path()))
     :replay(list, options) => save_replay(list, options.out.path())
   }
 }

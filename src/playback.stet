@@ -1,9 +1,10 @@
 // Takes a recording's scans in order, checks their times, and passes them to a command.
+import cores
 import io
-import ./batches { Batch }
+import ./batches { Attempt, Batch, Layout, Sizes, Span }
 import ./changes
 import ./output { Output }
-import ./recording { Damage, Scan, Unreadable, time_size }
+import ./recording { Damage, Input, Scan, Unreadable, time_size }
 
 // What a command makes of the scans.
 pub trait Printer {
@@ -52,9 +53,62 @@ fn Player.finish(edit self, spare_bytes: Int) {
 
 // Prints the scans that follow the names. Those before any damage are printed before the call
 // fails.
-pub fn print_scans<P: Printer>(take input: io.Reader, breaker_count: Size, take printer: P) {
+pub fn print_scans<P: Printer + Owned>(
+  take input: Input,
+  breaker_count: Size,
+  take printer: P,
+  sizes: Sizes = Sizes {},
+) {
+  start = input.reader.position()
+  if input.file is some(file) and input.reader.size() is some(size) and start <= size {
+    scan_size = time_size + breaker_count
+    layout = Layout { start, breaker_count, scan_count: (size - start) / scan_size }
+    var player = play_file(file, layout, sizes, Player { printer })
+    player.finish((size - start) % scan_size)
+  } else {
+    play_stream(edit input.reader, breaker_count, Player { printer })
+  }
+}
+
+// Nearly all of the time goes on reading, so every core reads and compares batches of its own.
+fn play_file<P: Printer + Owned>(
+  file: io.File,
+  layout: Layout,
+  sizes: Sizes,
+  take initial: Player<P>,
+) -> Player<P> {
+  cores.fold(
+    layout.spans(sizes),
+    :in_order,
+    initial,
+    span => batches.read(file, layout, span, sizes),
+    (edit player, take first_attempt) => {
+      var attempt = first_attempt
+      while player.play_attempt(attempt) is some(rest) {
+        attempt = batches.read(file, layout, rest, sizes)
+      }
+    },
+  )
+}
+
+// Returns the part of the attempt's span that's still to be read.
+fn Player.play_attempt(edit self, attempt: Attempt) -> Span? {
+  @play(attempt.batch)
+  if attempt.error is some(error) {
+    @out.flush()
+    fail Unreadable { error }
+  }
+
+  if @scan_count < attempt.span.end {
+    Span { first: @scan_count, end: attempt.span.end }
+  } else {
+    none
+  }
+}
+
+fn play_stream<P: Printer>(edit input: io.Reader, breaker_count: Size, take player: Player<P>) {
   scan_size = time_size + breaker_count
-  var player = Player { printer }, known = changes.before_first_scan(breaker_count)
+  var known = changes.before_first_scan(breaker_count)
   while recording.fill(edit input, scan_size) >= scan_size {
     var batch = Batch()
     input.skip(batch.add(edit known, input.buffered(), Size.largest()))

@@ -21,6 +21,23 @@ pub data Damage { message: Text }
 // The input couldn't be read. It's wrapped so that it isn't taken for a failure to write.
 pub data Unreadable { error: io.Error }
 
+// An open recording. `file` is what `reader` reads, unless that's a pipe on standard input.
+pub data Input { reader: io.Reader, file: io.File? }
+
+// Opens standard input if there's no path.
+pub fn open(path: Path?) -> Input {
+  opened: io.File? = (if path is some(named) {
+    io.open(named)
+  } else {
+    io.open_stdin()
+  }) catch error {
+    fail Unreadable { error }
+  }
+
+  reader = if opened is some(file) { file.reader() } else { io.stdin() }
+  Input { reader, file: opened }
+}
+
 // A name is one printable word, so it can't forge a line of a report or a list of changes.
 pub fn parse_name(word: [u8]) -> Str? {
   if word.is_empty() or not word.all(byte => byte is '!'..='~') { return none }

@@ -1,0 +1,105 @@
+// Divides small files among the cores as a large one would be, and compares with the plain version.
+import random
+import sim
+import system { FakeDisk, FakeStdin, FakeStdout }
+import ./change_list { Lister }
+import ./helpers { any_recording, scan_file }
+import ./plain { Printed }
+import ./report { Report }
+import ./timeline { Timing }
+
+with Fs, Disk, FileInfo, FileControl = FakeDisk.new(), Stdin = FakeStdin.new([])
+with Stdout = FakeStdout.new()
+
+const timing = Timing { stall_limit: 1s, reclose_window: 15s }
+
+fn take_printed() -> Text {
+  text = Stdout.out.utf8_lossy()
+  Stdout.out = []
+  text
+}
+
+fn run_on(file: [u8], is_report: Bool, sizes: Sizes) -> Printed {
+  Fs.files["scans"] = file
+  {
+    var input = recording.open("scans")
+    names = recording.read_names(edit input.reader)
+    if is_report {
+      print_scans(input, names.size, Report(names, timing), sizes)
+    } else {
+      print_scans(input, names.size, Lister(names), sizes)
+    }
+  } catch Damage(damage) {
+    return Printed { text: take_printed(), damage: damage.message }
+  }
+
+  Printed { text: take_printed(), damage: none }
+}
+
+fn any_sizes(edit rng: random.Rng, breaker_count: Size) -> Sizes {
+  Sizes {
+    read_bytes: rng.below(5 * (time_size + breaker_count)),
+    batch_bytes: rng.below(10 * (time_size + breaker_count)),
+    min_scans: 1 + rng.below(3),
+    max_scans: 1 + rng.below(10),
+    enough_changes: 1 + rng.below([5, 1000][rng.below(2)]),
+  }
+}
+
+test "however a file is divided, it gets the plain version's answers" (seed: u64) {
+  var rng = random.new(seed)
+  breaker_count = 1 + rng.below([4, 300][rng.below(2)])
+  file = any_recording(edit rng, breaker_count, rng.below(30))
+  sizes = any_sizes(edit rng, breaker_count)
+  expect run_on(file, false, sizes) == plain.changes_of(file)
+  expect run_on(file, true, sizes) == plain.report_of(file, timing)
+}
+
+const small_batches = Sizes { read_bytes: 20, min_scans: 1, max_scans: 3 }
+
+// One breaker that opens or closes in each scan.
+fn flapping(times: [Int]) -> List<u8> {
+  scan_file(["A"], List.filled_by(times.size, i => (times[i], List.filled(1, u8(1 + i % 2)))))
+}
+
+test "a time that goes back is damage at any place in a batch, and nothing later is printed" {
+  var times = List.filled_by(10, i => 20 * i)
+  place = each(1..10)
+  times[place] = times[place - 1] - 1
+  printed = run_on(flapping(times), true, small_batches)
+  expect printed.damage == "scan {place + 1} is older than the one before it"
+  expect printed == plain.report_of(flapping(times), timing)
+}
+
+test "a file that shrinks is printed as far as it goes, and one that grows as far as it went" {
+  whole = flapping(List.filled_by(10, i => 20 * i))
+  header_size = 12
+  new_size = each(header_size..whole.size + 10)
+  Fs.files["scans"] = whole
+  var input = recording.open("scans")
+  names = recording.read_names(edit input.reader)
+  Fs.files["scans"] = (whole + whole)[..new_size]
+  if new_size < whole.size {
+    expect print_scans(input, 1, Lister(names), small_batches) fails Unreadable {
+      error: io.Error { reason: :busy, .. },
+    }
+  } else {
+    print_scans(input, 1, Lister(names), small_batches)
+  }
+
+  expect take_printed() == plain.changes_of(whole[..min(new_size, whole.size)]).text
+}
+
+test "whatever the order of the cores, and whichever call fails, no scan is skipped or moved" {
+  file = flapping(List.filled_by(14, i => 20 * i))
+  expected = plain.changes_of(file)
+  simulate(() => {
+    printed = run_on(file, false, small_batches) catch failure {
+      expect failure is Unreadable(_) | io.Error { path: "standard output", .. }
+      expect expected.text.starts_with(take_printed())
+      return
+    }
+
+    expect printed == expected
+  })
+}
