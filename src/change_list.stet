@@ -5,6 +5,7 @@
 //       BIRCH-2 closed+unreliable
 import time
 import ./changes { Change }
+import ./names { Names }
 import ./output { Output }
 import ./playback { Printer }
 import ./recording { Damage, Scan }
@@ -29,18 +30,22 @@ fn bits_text(bits: Bits) -> Text {
 const bits_texts: List<Text> = List.filled_by(16, bits => bits_text(u8(bits)))
 
 // Prints the list, a scan at a time.
-pub type Lister { names: List<Text>, stamper: Stamper = Stamper() }
+pub type Lister { names: Names, stamper: Stamper = Stamper() }
 
-pub fn Lister.new(take names: List<Text>) -> Lister { Lister { names } }
+pub fn Lister.new(take names: Names) -> Lister { Lister { names } }
 
 pub Lister is Printer {
+  fn prefetch(self, coming: [Change]) {
+    for change in coming { @names.prefetch(change.breaker) }
+  }
+
   fn add(edit self, scan: Scan, edit out: Output) {
     stamp = @stamper.stamp(scan.time)
     out.text.add("scan {stamp.text()}")
     if scan.changes.size > 1 { out.text.add(order_note) }
     out.text.push('\n')
     for change in scan.changes {
-      out.text.add("  {@names[change.breaker]} {bits_texts[change.bits]}\n")
+      out.text.add("  {@names.at(change.breaker)} {bits_texts[change.bits]}\n")
       out.flush_if_full()
     }
 

@@ -31,12 +31,12 @@ data WouldOverwrite {}
 fn print_report(take input: Input, thresholds: Thresholds) {
   names = recording.read_names(edit input.reader)
   timing = Timing { stall_limit: thresholds.stall, reclose_window: thresholds.reclose }
-  playback.print_scans(input, names.size, Report(names, timing))
+  playback.print_scans(input, names.count(), Report(names, timing))
 }
 
 fn print_changes(take input: Input) {
   names = recording.read_names(edit input.reader)
-  playback.print_scans(input, names.size, change_list.Lister(names))
+  playback.print_scans(input, names.count(), change_list.Lister(names))
 }
 
 // A mistake in the list leaves `out` alone, since a part of a recording would look like a whole

@@ -2,12 +2,15 @@
 import cores
 import io
 import ./batches { Attempt, Batch, Layout, Sizes, Span }
-import ./changes
+import ./changes { Change }
 import ./output { Output }
 import ./recording { Damage, Input, Scan, Unreadable, time_size }
 
 // What a command makes of the scans.
 pub trait Printer {
+  // Says which changes are coming. Reading the scans pushes all else out of the cache, and it's
+  // quicker to fetch what a whole batch needs at once.
+  prefetch(self, coming: [Change])
   add(edit self, scan: Scan, edit out: Output) fails io.Error
 
   // Follows the last scan. `damage` is what stopped the scans early, if anything did.
@@ -22,6 +25,7 @@ type Player<P: Printer> {
 }
 
 fn Player.play(edit self, batch: Batch) {
+  @printer.prefetch(batch.found.changes)
   var start: Size = 0
   for index, ms in batch.times {
     number = @scan_count + 1

@@ -25,9 +25,9 @@ fn run_on(file: [u8], is_report: Bool, sizes: Sizes) -> Printed {
     var input = recording.open("scans")
     names = recording.read_names(edit input.reader)
     if is_report {
-      print_scans(input, names.size, Report(names, timing), sizes)
+      print_scans(input, names.count(), Report(names, timing), sizes)
     } else {
-      print_scans(input, names.size, Lister(names), sizes)
+      print_scans(input, names.count(), Lister(names), sizes)
     }
   } catch Damage(damage) {
     return Printed { text: take_printed(), damage: damage.message }

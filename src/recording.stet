@@ -5,7 +5,9 @@
 //     a status byte for each breaker, in the order of the names.
 import io
 import ./changes { Change }
+import ./names { Gatherer, Names }
 
+const printable = ascii_set_where(byte => byte is '!'..='~')
 const signature = "BRKSCAN1\n"
 pub const time_size = 8
 
@@ -40,8 +42,8 @@ pub fn open(path: Path?) -> Input {
 
 // A name is one printable word, so it can't forge a line of a report or a list of changes.
 pub fn parse_name(word: [u8]) -> Str? {
-  if word.is_empty() or not word.all(byte => byte is '!'..='~') { return none }
-  word.utf8()
+  name = word.span(printable)
+  if name.is_empty() or name.size < word.size { none } else { name }
 }
 
 pub fn time_from_ms(ms: Int) -> Moment? {
@@ -55,27 +57,40 @@ pub fn fill(edit input: io.Reader, size: Size) -> Int {
 }
 
 // Reads all that comes before the first scan.
-pub fn read_names(edit input: io.Reader) -> List<Text> {
+pub fn read_names(edit input: io.Reader) -> Names {
   _ = fill(edit input, signature.size)
   if not input.buffered().starts_with(signature) {
     fail Damage { message: "this isn't a file of scans" }
   }
 
   input.skip(signature.size)
-  var names = Set<Text>()
+  var names = Gatherer()
   loop {
-    next = input.read_until('\n') catch error { fail Unreadable { error } }
-    line = next else fail Damage { message: "the list of breakers is cut short" }
-    if line.is_empty() { break }
-    name = parse_name(line)
-      else fail Damage { message: "the name of breaker {names.size + 1} isn't one printable word" }
+    size = buffer_line(edit input) else fail Damage { message: "the list of breakers is cut short" }
+    if size == 0 { break }
+    name = parse_name(input.buffered()[..size]) else fail Damage {
+      message: "the name of breaker {names.count() + 1} isn't one printable word",
+    }
 
-    if names.has(name) { fail Damage { message: "two breakers are named {name}" } }
-    _ = names.add(name)
+    if not names.add(name) { fail Damage { message: "two breakers are named {name}" } }
+    input.skip(min(size + 1, input.buffered().size))
   }
 
-  if names.is_empty() { fail Damage { message: "there are no breakers" } }
-  names.keys()
+  input.skip(1)
+  if names.count() == 0 { fail Damage { message: "there are no breakers" } }
+  names.finish()
+}
+
+// Reads until the next line is in the buffer, and returns its size, or none at the end of the
+// input. The last line needn't have an LF.
+fn buffer_line(edit input: io.Reader) -> Size? {
+  var searched: Size = 0
+  while fill(edit input, searched + 1) > searched {
+    if input.buffered()[searched..].find('\n') is some(at) { return searched + at }
+    searched = input.buffered().size
+  }
+
+  if searched > 0 { searched } else { none }
 }
 
 pub fn header_bytes(names: [Text]) -> List<u8> { concat([signature, names.join("\n"), "\n\n"]) }

@@ -1,5 +1,7 @@
 // The account that the control room reads: a timeline, each breaker's state, and the totals.
 import ./breaker { Breaker, Event }
+import ./changes { Change }
+import ./names { Names }
 import ./output { Output }
 import ./playback { Printer }
 import ./recording { Damage, Scan }
@@ -22,18 +24,24 @@ data Totals {
 }
 
 pub type Report {
-  names: List<Text>,
+  names: Names,
   timeline: Timeline,
   totals: Totals = Totals {},
   stamper: Stamper = Stamper(),
 }
 
-pub fn Report.new(names: [Text], timing: Timing) -> Report {
-  width = min(names.map(name => name.size).max() else 0, max_column_width)
-  Report { names: names.map(name => name.pad_end(width)), timeline: Timeline(timing) }
+pub fn Report.new(take names: Names, timing: Timing) -> Report {
+  Report { names, timeline: Timeline(timing) }
 }
 
 pub Report is Printer {
+  fn prefetch(self, coming: [Change]) {
+    for change in coming {
+      @names.prefetch(change.breaker)
+      @timeline.breakers.prefetch(change.breaker)
+    }
+  }
+
   // Prints what this scan adds to the timeline, if anything.
   fn add(edit self, scan: Scan, edit out: Output) {
     step = @timeline.add(scan)
@@ -55,30 +63,30 @@ pub Report is Printer {
     stamp = @stamper.stamp(latest)
     out.text.add("\nLAST TRUSTWORTHY STATES, as of {stamp.text()}\n")
     for index, breaker in @timeline.breakers {
-      out.text.add("  {@names[index]}  ")
+      add_name(edit out.text, @names, index)
       add_state(edit out.text, edit @stamper, breaker, latest)
       out.flush_if_full()
     }
 
-    out.text.add(@totals.text(@names.size))
+    out.text.add(@totals.text(@names.count()))
   }
 }
 
 const order_unknown = " (order unknown)\n"
 
-fn add_step(edit text: Text, edit stamper: Stamper, names: [Text], step: Step) {
+fn add_step(edit text: Text, edit stamper: Stamper, names: Names, step: Step) {
   if step.entries.is_empty() { return }
   add_heading(edit text, edit stamper, step)
   add_entries(edit text, edit stamper, names, step.entries)
 }
 
-fn add_entries(edit text: Text, edit stamper: Stamper, names: [Text], entries: [Entry]) {
+fn add_entries(edit text: Text, edit stamper: Stamper, names: Names, entries: [Entry]) {
   // Several events of one scan always stand under a heading that says their order is unknown.
   proved require if entries.size > 1 { text.ends_with(order_unknown) }
   tested claim text.starts_with(old text)
 
   for entry in entries {
-    text.add("  {names[entry.breaker]}  ")
+    add_name(edit text, names, entry.breaker)
     add_event(edit text, edit stamper, entry.event)
   }
 }
@@ -95,6 +103,16 @@ fn add_heading(edit text: Text, edit stamper: Stamper, step: Step) {
   }
 
   if step.entries.size > 1 { text.add(order_unknown) } else { text.push('\n') }
+}
+
+const spaces: Text = " ".repeat(max_column_width)
+
+// Starts a line with the column of names.
+inline fn add_name(edit text: Text, names: Names, breaker: Size) {
+  name = names.at(breaker)
+  width = min(names.longest, max_column_width)
+  text.add("  {name}  ")
+  if name.size < width { text.add(spaces[..width - name.size]) }
 }
 
 table fault_text(fault: Fault) -> Str {

@@ -1,10 +1,14 @@
 import random
 import system { FakeStdout }
 import ./changes
+import ./names { Gatherer }
 
 // Takes the status bytes of scans that are a second apart.
 fn report_of(names: [Text], scans: [List<u8>]) -> Text {
-  var report = Report(names, Timing { stall_limit: 2s, reclose_window: 3s }), out = Output()
+  var gatherer = Gatherer()
+  for name in names { expect gatherer.add(name) }
+  var report = Report(gatherer.finish(), Timing { stall_limit: 2s, reclose_window: 3s })
+  var out = Output()
   var known = changes.before_first_scan(names.size)
   with Stdout = FakeStdout.new() {
     for index, bytes in scans {
