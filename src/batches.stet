@@ -9,6 +9,14 @@ pub type Batch { pub readonly times: List<Int> = [], pub readonly found: Extract
 
 pub fn Batch.new() -> Batch { Batch {} }
 
+// The first scan has a change for every breaker, so its batch is made just that large.
+pub fn Batch.of_first_scan(edit known: [u8], scan: [u8]) -> Batch {
+  var batch = Batch {}
+  batch.found.changes.reserve_exact(known.size)
+  _ = batch.add(edit known, scan, Size.largest())
+  batch
+}
+
 // Adds the whole scans at the start of `bytes`, until the batch has `enough` changes. Returns the
 // number of bytes that they took. `known` follows the relevant bits of the latest scan.
 pub fn Batch.add(edit self, edit known: [u8], bytes: [u8], enough: Size) -> Size {
@@ -40,15 +48,18 @@ pub data Sizes {
 // Where the whole scans are in a file. They're counted from 0.
 pub data Layout { start: Size, breaker_count: Size, scan_count: Size }
 
-pub data Span { first: Size, end: Size } where first < end
+pub data Span { first: Size, end: Size } where 0 < first < end
 
-// Divides all the scans into the spans that each make a batch.
+// Divides the scans after the first into the spans that each make a batch.
 pub fn Layout.spans(self, sizes: Sizes) -> List<Span> {
   fitting = sizes.batch_bytes / (time_size + @breaker_count)
   step = max(sizes.min_scans, min(fitting, sizes.max_scans))
-  List.filled_by(@scan_count.ceil_div(step), index => {
-    Span { first: index * step, end: min((index + 1) * step, @scan_count) }
-  })
+  var spans = List<Span>()
+  for first in 1..@scan_count by step {
+    spans.push(Span { first, end: min(first + step, @scan_count) })
+  }
+
+  spans
 }
 
 // A batch from the start of `span`. It stops short if it has enough changes, or at an error.
@@ -64,11 +75,9 @@ fn Batch.read(edit self, file: io.File, layout: Layout, span: Span, sizes: Sizes
   scan_size = time_size + layout.breaker_count
   end = layout.start + span.end * scan_size
   var at = layout.start + span.first * scan_size
-  var known = changes.before_first_scan(layout.breaker_count)
-  if span.first > 0 {
-    if file.read_at(at - known.size, edit known) < known.size { fail shrunk(file) }
-    for edit byte in known { byte = relevant(byte) }
-  }
+  var known = List.filled(layout.breaker_count, u8(0))
+  if file.read_at(at - known.size, edit known) < known.size { fail shrunk(file) }
+  for edit byte in known { byte = relevant(byte) }
 
   var buffer = List.filled(min(max(sizes.read_bytes / scan_size, 1) * scan_size, end - at), u8(0))
   while at < end and @found.changes.size < sizes.enough_changes {

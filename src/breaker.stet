@@ -25,10 +25,11 @@ pub type Breaker {
   pub readonly is_stalled: Bool = false,
   // Where it last rested, if every reading since then has been trusted.
   rested: State? = none,
-  // When it was seen to open, if every reading since then has been trusted and none said closed.
-  opened_at: Moment? = none,
-  // The last trusted reading before the latest doubtful ones.
-  before_doubt: Sighting? = none,
+  // The last trusted state before the latest doubtful readings.
+  state_before_doubt: State? = none,
+  was_seen_opening: Bool = false,
+  // The time for `opened_at` or for `before_doubt`, which are never needed together.
+  noted_time: Moment = Moment.epoch(),
 }
   // A doubtful reading wipes out all that could later be taken for the start of an operation.
   claim match @reading {
@@ -36,8 +37,19 @@ pub type Breaker {
     :trusted(:moving) => @rested != :moving
     :trusted(state) => @rested == state
   }
-  claim @opened_at is none or @rested == :open
+  claim not @was_seen_opening or @rested == :open
   claim not @is_stalled or @reading == :trusted(:moving)
+
+// When it was seen to open, if every reading since then has been trusted and none said closed.
+fn Breaker.opened_at(self) -> Moment? {
+  if @was_seen_opening { @noted_time } else { none }
+}
+
+// The last trusted reading before the present doubtful ones.
+fn Breaker.before_doubt(self) -> Sighting? {
+  if @reading is :trusted(_) { return none }
+  Sighting { state: try @state_before_doubt, time: @noted_time }
+}
 
 // The events that say that a breaker went from one position to the other.
 spec fn is_operation(event: Event?) -> Bool { event is some(:opened | :closed | :reclosed(_)) }
@@ -45,7 +57,7 @@ spec fn is_operation(event: Event?) -> Bool { event is some(:opened | :closed | 
 // Starts from a breaker's reading in the first scan.
 pub fn Breaker.new(reading: Reading, time: Moment) -> Breaker {
   claim result.reading == reading and result.since == time and not result.is_stalled
-  claim result.opened_at is none and result.before_doubt is none
+  claim result.opened_at() is none and result.before_doubt() is none
   claim if reading == :trusted(:moving) { result.rested is none }
 
   rested: State? = if reading is :trusted(state) and state != :moving { state } else { none }
@@ -67,7 +79,7 @@ pub fn first_event(reading: Reading) -> Event? {
 pub fn Breaker.last_trusted(self, latest: Moment) -> Sighting? {
   claim if @reading is :trusted(state) { result == Sighting { state, time: latest } }
 
-  if @reading is :trusted(state) { Sighting { state, time: latest } } else { @before_doubt }
+  if @reading is :trusted(state) { Sighting { state, time: latest } } else { @before_doubt() }
 }
 
 // Takes the reading in the scan at `now`. The scan before that one was at `previous`.
@@ -89,9 +101,11 @@ pub fn Breaker.observe(
 
   // A closing is a reclosure just when it's within the window of an opening that was seen.
   claim (result is some(:reclosed(_)))
-    == (reading == :trusted(:closed) and old @opened_at is some(at) and now - at <= reclose_window)
-  claim if result == :opened { @opened_at == now }
-  claim if result != :opened and @rested == :open { @opened_at == old @opened_at }
+    == (reading == :trusted(:closed)
+      and (old self).opened_at() is some(at)
+      and now - at <= reclose_window)
+  claim if result == :opened { @opened_at() == now }
+  claim if result != :opened and @rested == :open { @opened_at() == (old self).opened_at() }
 
   // Every new reading is an event, and a doubtful one is a loss.
   claim (result is none) == (reading == old @reading)
@@ -107,18 +121,18 @@ pub fn Breaker.observe(
   event = @event_for(reading, now, reclose_window)
   match reading {
     :doubtful(_) => {
-      @before_doubt = @last_trusted(previous)
+      if @reading is :trusted(state) { (@state_before_doubt, @noted_time) = (state, previous) }
       @rested = none
-      @opened_at = none
+      @was_seen_opening = false
     }
     :trusted(:moving) => {}
     :trusted(:open) => {
       @rested = :open
-      if event == :opened { @opened_at = now }
+      if event == :opened { (@was_seen_opening, @noted_time) = (true, now) }
     }
     :trusted(:closed) => {
       @rested = :closed
-      @opened_at = none
+      @was_seen_opening = false
     }
   }
 
@@ -135,12 +149,16 @@ fn Breaker.event_for(self, reading: Reading, now: Moment, reclose_window: Durati
     :trusted(trusted) => trusted
   }
 
-  if @reading is :doubtful(_) { return :regained(state, @before_doubt) }
+  if @reading is :doubtful(_) { return :regained(state, @before_doubt()) }
   if state == :moving { return :moving(@rested) }
   from = @rested else return :settled(state)
   if from == state { return :returned(state) }
   if state == :open { return :opened }
-  if @opened_at is some(at) and now - at <= reclose_window { :reclosed(now - at) } else { :closed }
+  if @opened_at() is some(at) and now - at <= reclose_window {
+    :reclosed(now - at)
+  } else {
+    :closed
+  }
 }
 
 // Reports a movement once, when the scan at `now` shows that it has gone on for `limit`.

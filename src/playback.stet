@@ -63,14 +63,25 @@ pub fn print_scans<P: Printer + Owned>(
   take printer: P,
   sizes: Sizes = Sizes {},
 ) {
-  start = input.reader.position()
-  if input.file is some(file) and input.reader.size() is some(size) and start <= size {
-    scan_size = time_size + breaker_count
+  Input { reader, file } = take input
+  var stream = reader, player = Player { printer }, known = changes.before_first_scan(breaker_count)
+  scan_size = time_size + breaker_count
+  start = stream.position()
+  if recording.fill(edit stream, scan_size) >= scan_size {
+    player.play(Batch.of_first_scan(edit known, stream.buffered()[..scan_size]))
+    player.out.flush()
+    stream.skip(scan_size)
+  }
+
+  if file is some(opened)
+      and stream.size() is some(size)
+      and player.scan_count == 1
+      and start <= size - scan_size {
     layout = Layout { start, breaker_count, scan_count: (size - start) / scan_size }
-    var player = play_file(file, layout, sizes, Player { printer })
+    player = play_file(opened, layout, sizes, player)
     player.finish((size - start) % scan_size)
   } else {
-    play_stream(edit input.reader, breaker_count, Player { printer })
+    player.play_stream(edit stream, edit known)
   }
 }
 
@@ -110,17 +121,16 @@ fn Player.play_attempt(edit self, attempt: Attempt) -> Span? {
   }
 }
 
-fn play_stream<P: Printer>(edit input: io.Reader, breaker_count: Size, take player: Player<P>) {
-  scan_size = time_size + breaker_count
-  var known = changes.before_first_scan(breaker_count)
+fn Player.play_stream(edit self, edit input: io.Reader, edit known: [u8]) {
+  scan_size = time_size + known.size
   while recording.fill(edit input, scan_size) >= scan_size {
     var batch = Batch()
     input.skip(batch.add(edit known, input.buffered(), Size.largest()))
-    player.play(batch)
+    @play(batch)
 
     // A pipe may keep us waiting, so what it has sent so far is printed first.
-    player.out.flush()
+    @out.flush()
   }
 
-  player.finish(input.buffered().size)
+  @finish(input.buffered().size)
 }

@@ -87,7 +87,9 @@ test "a file that shrinks is printed as far as it goes, and one that grows as fa
     print_scans(input, 1, Lister(names), small_batches)
   }
 
-  expect take_printed() == plain.changes_of(whole[..min(new_size, whole.size)]).text
+  // The first scan was read along with the names, before the file changed.
+  seen = new_size.clamp(header_size + time_size + 1, whole.size)
+  expect take_printed() == plain.changes_of(whole[..seen]).text
 }
 
 test "whatever the order of the cores, and whichever call fails, no scan is skipped or moved" {

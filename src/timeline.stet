@@ -28,6 +28,7 @@ pub fn Timeline.new(timing: Timing) -> Timeline { Timeline { timing } }
 
 pub fn Timeline.add(edit self, scan: Scan) -> Step {
   after = @latest
+  if after is none { @breakers.reserve_exact(scan.changes.size) }
   var entries = List<Entry>()
   for change in scan.changes {
     reading = reading_of(change.bits)
@@ -46,8 +47,12 @@ pub fn Timeline.add(edit self, scan: Scan) -> Step {
     }
   }
 
-  entries.append(@stalls(scan.time))
-  entries.sort_by(entry => entry.breaker)
+  stalls = @stalls(scan.time)
+  if not stalls.is_empty() {
+    entries.append(stalls)
+    entries.sort_by(entry => entry.breaker)
+  }
+
   @latest = scan.time
   Step { number: scan.number, after, time: scan.time, entries }
 }
