@@ -37,7 +37,7 @@ pub fn Batch.add(edit self, edit known: [u8], bytes: [u8], enough: Size) -> Size
 pub data Sizes {
   // Each read is compared while it's still in its core's cache.
   read_bytes: Size = 256 * 1024,
-  batch_bytes: Size = 8 * 1024 * 1024,
+  batch_bytes: Size = 16 * 1024 * 1024,
   // A batch also has to read the scan before it, so it takes at least this many of its own.
   min_scans: Size where it > 0 = 16,
   // These two bound the memory of the batches that are waiting for their turn.

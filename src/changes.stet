@@ -20,7 +20,7 @@ const block_size = 64
 const strip_size = 2 * block_size
 
 // The processor doesn't foresee the jumps from scan to scan, so it's told what comes this far on.
-const prefetch_distance = 256
+const prefetch_distance = 512
 
 // Adds the changes of `scans` to `found`, and stops between two scans once that has `enough`. Each
 // scan takes `scan_size` bytes, and ends with its statuses. `known` has the relevant bits of the

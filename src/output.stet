@@ -4,9 +4,15 @@ import io
 const piece_size = 64 * 1024
 
 // Lines are added straight to `text`, so that none needs memory of its own.
-pub type Output { pub text: Text = "" }
+pub type Output { pub text: Text }
 
-pub fn Output.new() -> Output { Output {} }
+// The memory is taken before the cores start. Otherwise the text would grow in several of their
+// heaps, and leave holes there.
+pub fn Output.new() -> Output {
+  var text = ""
+  text.reserve(piece_size + piece_size / 8)
+  Output { text }
+}
 
 pub fn Output.flush(edit self) {
   if @text.is_empty() { return }
