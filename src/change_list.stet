@@ -29,6 +29,9 @@ fn bits_text(bits: Bits) -> Text {
 
 const bits_texts: List<Text> = List.filled_by(16, bits => bits_text(u8(bits)))
 
+const line_endings: List<Text> = bits_texts.map(text => " {text}\n")
+const lines_at_once = 128
+
 // Prints the list, a scan at a time.
 pub type Lister { names: Names, stamper: Stamper = Stamper() }
 
@@ -44,8 +47,8 @@ pub Lister is Printer {
     out.text.add("scan {stamp.text()}")
     if scan.changes.size > 1 { out.text.add(order_note) }
     out.text.push('\n')
-    for change in scan.changes {
-      out.text.add("  {@names.at(change.breaker)} {bits_texts[change.bits]}\n")
+    for some_changes in scan.changes.chunks(lines_at_once) {
+      out.text = with_lines(replace(edit out.text, ""), @names, some_changes)
       out.flush_if_full()
     }
 
@@ -53,6 +56,15 @@ pub Lister is Printer {
   }
 
   fn finish(edit self, _damage: Damage?, edit _out: Output) {}
+}
+
+// The text is taken, and not edited in place, so that its size can stay in a register.
+inline fn with_lines(take text: Text, names: Names, changes: [Change]) -> Text {
+  for change in changes {
+    text.add("  {names.at(change.breaker)}{line_endings[change.bits]}")
+  }
+
+  text
 }
 
 // A time has to be written as a Lister writes it, so that none is rounded.
