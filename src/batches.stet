@@ -75,11 +75,19 @@ fn Batch.read(edit self, file: io.File, layout: Layout, span: Span, sizes: Sizes
   scan_size = time_size + layout.breaker_count
   end = layout.start + span.end * scan_size
   var at = layout.start + span.first * scan_size
+
+  // The largest block comes first, so that it gets the place that the last batch's left free.
+  var buffer = List.filled(min(max(sizes.read_bytes / scan_size, 1) * scan_size, end - at), u8(0))
   var known = List.filled(layout.breaker_count, u8(0))
   if file.read_at(at - known.size, edit known) < known.size { fail shrunk(file) }
   for edit byte in known { byte = relevant(byte) }
 
-  var buffer = List.filled(min(max(sizes.read_bytes / scan_size, 1) * scan_size, end - at), u8(0))
+  // Growing would leave lists of every smaller size in this core's heap.
+  scan_count = span.end - span.first
+  @times.reserve_exact(scan_count)
+  @found.ends.reserve_exact(scan_count)
+  @found.changes.reserve_exact(2 * scan_count)
+
   while at < end and @found.changes.size < sizes.enough_changes {
     wanted = min(buffer.size, end - at)
     size = file.read_at(at, edit buffer[..wanted])
