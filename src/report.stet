@@ -83,7 +83,7 @@ fn add_step(edit text: Text, edit stamper: Stamper, names: Names, step: Step) {
 fn add_entries(edit text: Text, edit stamper: Stamper, names: Names, entries: [Entry]) {
   // Several events of one scan always stand under a heading that says their order is unknown.
   proved require if entries.size > 1 { text.ends_with(order_unknown) }
-  tested claim text.starts_with(old text)
+  claim text.starts_with(old text)
 
   for entry in entries {
     add_name(edit text, names, entry.breaker)
@@ -92,7 +92,7 @@ fn add_entries(edit text: Text, edit stamper: Stamper, names: Names, entries: [E
 }
 
 fn add_heading(edit text: Text, edit stamper: Stamper, step: Step) {
-  tested claim if step.entries.size > 1 { text.ends_with(order_unknown) }
+  claim if step.entries.size > 1 { text.ends_with(order_unknown) }
 
   now = stamper.stamp(step.time)
   if step.after is some(previous) {

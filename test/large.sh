@@ -41,3 +41,20 @@ tail -n 7 report | diff expected -
 # A pipe hands over the scans in pieces of other sizes.
 cat scans | "$PROGRAM" report - > piped
 cmp report piped
+
+# Standard input that's a file is shared among the cores too, and one core gives the same answer.
+"$PROGRAM" report - < scans | cmp report -
+STET_CORES=1 "$PROGRAM" report scans | cmp report -
+
+# Output that's lost while the cores are at work ends the run as it would any other.
+{ "$PROGRAM" changes scans || echo $? > code; } | head -c 400000 > /dev/null
+[ "$(cat code)" = 141 ]
+
+# A time that goes back in the middle of the file ends the report there, as it does for a pipe.
+size=$(wc -c < scans)
+printf '\0\0\0\0\0\0\0\0' | dd of=scans bs=1 seek=$((size - 4000 * 20011)) conv=notrunc 2> /dev/null
+code=0
+"$PROGRAM" report scans > report 2> err || code=$?
+[ "$code" = 1 ]
+grep -q 'INCOMPLETE: scan 6001 is older than the one before it. This report stops at scan 6000' report
+cat scans | "$PROGRAM" report - 2> err | cmp report -
