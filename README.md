@@ -31,9 +31,18 @@ An input may be `-`, for standard input. The exit code is 1 for damaged input, 2
 line or input that can't be read, and 3 for output that can't be written. If a recording is damaged
 partway, the scans before that are still reported, and the report says INCOMPLETE.
 
-Scans are compared 64 bytes at a time, and aren't kept. On one core of a server, with the file cached,
-10,000 scans of 20,000 breakers (200 MB) take 0.05 s, where `cat` takes 0.03 s. 1,000 scans of a million
-breakers take 0.6 s and 220 MB of memory.
+## Speed
+Every core reads its own part of a file, and compares it 64 bytes at a time. The scans aren't kept.
+`STET_CORES=1` limits a run to one core, and a pipe is always read by one.
+
+These times are from a server with four cores, with the file cached and the output sent to a file.
+[bench/storm.py](bench/storm.py) writes the first recording. Just reading it on four cores takes 0.13 s.
+
+| Recording | `report` | `changes` |
+|-|-|-|
+| An hour's storm: 180,000 scans of 20,000 breakers (3.6 GB) | 0.17 s, 5.5 MB | 0.16 s, 5 MB |
+| 1,000 scans of a million breakers, with names in no order (1 GB) | 0.3 s, 78 MB | 0.2 s, 78 MB |
+| 1,000 scans of 20,000 breakers, all noise (20 MB) | 1.2 s, 12 MB | 0.6 s, 9 MB |
 
 ## A file of scans
 1. The line `BRKSCAN1`. Lines end with LF.
@@ -53,13 +62,15 @@ ignored. A reading is trustworthy if exactly one of the first three is set, and 
 - A reading that can't be trusted leaves a breaker's last trustworthy state, and its time, alone.
 - A breaker that's asked says it has stalled exactly when it has been moving for the limit, and only once
   for each movement.
-- **The text for a scan with several events starts with a heading that says "order unknown".**
+- **The lines for a scan with several events come straight after a heading that says "order unknown".**
 - **Replaying a scan's changes gives exactly its relevant bits,** for changes that are found a byte at
   a time.
 
 ## What's only tested
 - That the SIMD comparison finds the same changes as the one that goes a byte at a time.
+- That dividing a file among the cores changes no answer. Both commands are compared with a plain
+  version, in src/plain.tests, on generated recordings that are divided in many ways.
 - The first three proofs are about one breaker. That each gets its own readings, is asked about a stall in
   time, and has its events put under the right scan is tested against a separate model.
-- Putting the report together, its other words and its totals, the two file formats, the round
+- Putting the report together, its other words, its times and its totals, the two file formats, the round
   trip through `changes` and `replay`, and what happens to damaged input.
