@@ -67,6 +67,10 @@ pub fn Breaker.new(reading: Reading, time: Moment) -> Breaker {
 // What there is to say about a reading in the first scan. A breaker at rest isn't news.
 pub fn first_event(reading: Reading) -> Event? {
   claim not is_operation(result)
+  claim if reading is :doubtful(fault) { result == :lost(fault) }
+  claim if reading is :trusted(state) {
+    result == if state == :moving { some(Event.moving(none)) } else { none }
+  }
 
   match reading {
     :doubtful(fault) => :lost(fault)
@@ -116,6 +120,25 @@ pub fn Breaker.observe(
 
   // A doubtful reading doesn't change the last trustworthy state, or its time.
   claim if reading is :doubtful(_) { @last_trusted(now) == (old self).last_trusted(previous) }
+
+  // The first trusted reading after a doubtful one is reported with its state, and with the last
+  // trustworthy state and time before it. No other reading is.
+  claim (result is some(:regained(_, _)))
+    == (old @reading is :doubtful(_) and reading is :trusted(_))
+  claim if result is some(:regained(state, before)) {
+    reading == :trusted(state) and before == (old self).last_trusted(previous)
+  }
+
+  // The other events say what was seen, too.
+  claim if result is some(:reclosed(open_for)) {
+    (old self).opened_at() is some(at) and open_for == now - at
+  }
+
+  claim if result is some(:moving(from)) { reading == :trusted(:moving) and from == old @rested }
+  claim if result is some(:returned(state)) { reading == :trusted(state) and old @rested == state }
+  claim if result is some(:settled(state)) { reading == :trusted(state) and old @rested is none }
+  claim if result is some(:lost(fault)) { reading == :doubtful(fault) }
+  claim result is not some(:stalled(_))
 
   if reading == @reading { return none }
   event = @event_for(reading, now, reclose_window)
@@ -172,4 +195,47 @@ pub fn Breaker.check_stall(edit self, now: Moment, limit: Duration) -> Event? {
   if @reading != :trusted(:moving) or @is_stalled or now - @since < limit { return none }
   @is_stalled = true
   :stalled(now - @since)
+}
+
+// A breaker's reading in one scan.
+pub data Sample { reading: Reading, time: Moment }
+
+// The latest trustworthy reading in a history, found by looking back through it.
+spec fn latest_trusted(history: [Sample]) -> Sighting? {
+  sample = try history.last()
+  if sample.reading is :trusted(state) { return Sighting { state, time: sample.time } }
+  latest_trusted(history[..history.size - 1])
+}
+
+// Whatever a breaker has been through, the state and the time that it gives as its last trustworthy
+// ones, at the end or on being trustworthy again, are those of its latest trustworthy reading.
+pub fn remembers_the_latest_trusted(
+  history: [Sample],
+  window: Duration,
+  limit: Duration,
+) -> ProofOnly<Bool> {
+  require history.size > 0
+  claim result
+
+  var breaker = Breaker(history[0].reading, history[0].time)
+  spec var is_right_so_far = true
+  for at in 1..history.size {
+    invariant is_right_so_far
+    invariant breaker.last_trusted(history[at - 1].time) == latest_trusted(history[..at])
+
+    _event = breaker.observe(history[at].reading, history[at - 1].time, history[at].time, window)
+    spec is_right_so_far = is_right_so_far
+      and if _event is some(:regained(_, before)) {
+        before == latest_trusted(history[..at])
+      } else {
+        true
+      }
+
+    _ = breaker.check_stall(history[at].time, limit)
+  }
+
+  proof_only(
+    is_right_so_far
+      and breaker.last_trusted(history[history.size - 1].time) == latest_trusted(history)
+  )
 }
