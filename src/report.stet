@@ -44,6 +44,13 @@ pub Report is Printer {
 
   // Prints what this scan adds to the timeline, if anything.
   fn add(edit self, scan: Scan, edit out: Output) {
+    // What's printed for the scan starts with the heading for all of its events.
+    claim Timeline.add.calls.size <= 1 and add_step.calls.size <= 1
+    claim any Timeline.add returned step {
+      title = if step.after is none { "TIMELINE\n" } else { "" }
+      is_under_heading((old out).so_far() + title.bytes, out.so_far(), step)
+    }
+
     step = @timeline.add(scan)
     for entry in step.entries { @totals.count(entry.event) }
     @totals.scans += 1
@@ -74,7 +81,35 @@ pub Report is Printer {
 
 const order_unknown = " (order unknown)\n"
 
+// The line above a scan's events. If there are several, it says that their order is unknown.
+spec fn heading(step: Step) -> [u8] {
+  now = stamps.text_of(step.time)
+  when = match step.after {
+    some(previous) => "between ".bytes + stamps.text_of(previous) + " and ".bytes + now
+    none => "already so at ".bytes + now
+  }
+
+  ending = if step.entries.size > 1 { " (order unknown)\n" } else { "\n" }
+  "scan ".bytes + signed_decimal(step.number) + ", ".bytes + when + ending.bytes
+}
+
+// Whether the text that has been added starts with the step's heading. A quiet scan adds nothing.
+spec fn is_under_heading(before: [u8], after: [u8], step: Step) -> Bool {
+  if step.entries.is_empty() {
+    after == before
+  } else {
+    (before + heading(step)).is_prefix_of(after)
+  }
+}
+
 fn add_step(edit text: Text, edit stamper: Stamper, names: Names, step: Step) {
+  // The text for a scan starts with that scan's heading, and has no other.
+  claim is_under_heading(old text, text, step)
+  claim add_heading.calls.size <= 1
+
+  // Every event has a line.
+  claim add_event.calls.size == step.entries.size
+
   if step.entries.is_empty() { return }
   add_heading(edit text, edit stamper, step)
   add_entries(edit text, edit stamper, names, step.entries)
@@ -84,6 +119,7 @@ fn add_entries(edit text: Text, edit stamper: Stamper, names: Names, entries: [E
   // Several events of one scan always stand under a heading that says their order is unknown.
   proved require if entries.size > 1 { text.ends_with(order_unknown) }
   claim text.starts_with(old text)
+  claim add_event.calls.size == entries.size
 
   for entry in entries {
     add_name(edit text, names, entry.breaker)
@@ -93,6 +129,7 @@ fn add_entries(edit text: Text, edit stamper: Stamper, names: Names, entries: [E
 
 fn add_heading(edit text: Text, edit stamper: Stamper, step: Step) {
   claim if step.entries.size > 1 { text.ends_with(order_unknown) }
+  claim text.bytes == (old text).bytes + heading(step)
 
   now = stamper.stamp(step.time)
   if step.after is some(previous) {
