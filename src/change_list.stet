@@ -32,6 +32,24 @@ const bits_texts: List<Text> = List.filled_by(16, bits => bits_text(u8(bits)))
 const line_endings: List<Text> = bits_texts.map(text => " {text}\n")
 const lines_at_once = 128
 
+// The line above a scan's changes. If there are several, it says that their order is unknown.
+spec fn heading(scan: Scan) -> [u8] {
+  ending = if scan.changes.size > 1 { " (order unknown)\n" } else { "\n" }
+  "scan ".bytes + stamps.text_of(scan.time) + ending.bytes
+}
+
+spec fn lines(names: Names, changes: [Change]) -> [u8] {
+  changes.flat_map(
+    change => "  ".bytes + names.name_of(change.breaker) + line_endings[change.bits].bytes
+  )
+}
+
+proof fn lines_add_up(names: Names, changes: [Change], middle: Int, end: Int) {
+  require 0 <= middle <= end <= changes.size
+  claim lines(names, changes[..end])
+    == lines(names, changes[..middle]) + lines(names, changes[middle..end])
+}
+
 // Prints the list, a scan at a time.
 pub type Lister { names: Names, stamper: Stamper = Stamper() }
 
@@ -43,12 +61,24 @@ pub Lister is Printer {
   }
 
   fn add(edit self, scan: Scan, edit out: Output) {
+    // A scan gets its heading, then a line for each of its changes, and nothing else.
+    claim if succeeds {
+      out.so_far() == (old out).so_far() + heading(scan) + lines(@names, scan.changes)
+    }
+
     stamp = @stamper.stamp(scan.time)
     out.text.add("scan {stamp.text()}")
     if scan.changes.size > 1 { out.text.add(order_note) }
     out.text.push('\n')
-    for some_changes in scan.changes.chunks(lines_at_once) {
-      out.text = with_lines(replace(edit out.text, ""), @names, some_changes)
+    var done: Size = 0
+    while done < scan.changes.size {
+      invariant out.so_far()
+        == (old out).so_far() + heading(scan) + lines(@names, scan.changes[..done])
+
+      end = min(done + lines_at_once, scan.changes.size)
+      proof lines_add_up(@names, scan.changes, done, end)
+      out.text = with_lines(replace(edit out.text, ""), @names, scan.changes[done..end])
+      done = end
       out.flush_if_full()
     }
 
@@ -60,6 +90,8 @@ pub Lister is Printer {
 
 // The text is taken, and not edited in place, so that its size can stay in a register.
 inline fn with_lines(take text: Text, names: Names, changes: [Change]) -> Text {
+  claim result.bytes == (old text).bytes + lines(names, changes)
+
   for change in changes {
     text.add("  {names.at(change.breaker)}{line_endings[change.bits]}")
   }

@@ -7,7 +7,18 @@ pub fn Names.new() -> Names { Names {} }
 
 pub fn Names.count(self) -> Size { @bounds.size - 1 }
 
-pub inline fn Names.at(self, breaker: Size) -> Str { @text[@bounds[breaker]..@bounds[breaker + 1]] }
+pub inline fn Names.at(self, breaker: Size) -> Str {
+  claim result.bytes == @name_of(breaker)
+
+  @text[@bounds[breaker]..@bounds[breaker + 1]]
+}
+
+// The same for claims, which need a value even for a breaker that isn't there.
+pub spec fn Names.name_of(self, breaker: Int) -> [u8] {
+  start = @bounds.get(breaker) else return []
+  end = @bounds.get(breaker + 1) else return []
+  if start <= end <= @text.size { @text.bytes[start..end] } else { [] }
+}
 
 // Says that this name will soon be printed.
 pub inline fn Names.prefetch(self, breaker: Size) { @text.bytes.prefetch(@bounds[breaker]) }
