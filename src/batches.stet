@@ -6,6 +6,7 @@ import ./status { relevant }
 
 // Scans that follow one another. Their times haven't been checked yet.
 pub type Batch { pub readonly times: List<Int> = [], pub readonly found: Extracted = Extracted {} }
+  claim @found.is_whole()
 
 pub fn Batch.new() -> Batch { Batch {} }
 
