@@ -11,7 +11,13 @@ pub data Change { breaker: Size, bits: Bits }
 const unseen: u8 = 0xff
 
 // Returns what is known of each breaker before the first scan.
-pub fn before_first_scan(breaker_count: Size) -> List<u8> { List.filled(breaker_count, unseen) }
+pub fn before_first_scan(breaker_count: Size) -> List<u8> {
+  claim result == nothing_known(breaker_count)
+
+  List.filled(breaker_count, unseen)
+}
+
+pub spec fn nothing_known(breaker_count: Int) -> [u8] { repeated_byte(unseen, breaker_count) }
 
 // The changes of several scans in a row, and where in that list each scan's changes end.
 pub data Extracted { changes: List<Change> = [], ends: List<Size> = [] }
