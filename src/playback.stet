@@ -24,18 +24,40 @@ type Player<P: Printer> {
   latest: Moment = Moment.epoch(),
 }
 
+// Passes the next scan to the command.
+inline fn Player.show(edit self, scan: Scan) {
+  // The scans come one at a time, and never with a time that goes back.
+  proved require scan.number == @scan_count + 1 and scan.time >= @latest
+  claim if succeeds { @scan_count == scan.number and @latest == scan.time }
+
+  @printer.add(scan, edit @out)
+  (@scan_count, @latest) = (scan.number, scan.time)
+}
+
 fn Player.play(edit self, batch: Batch) {
+  // Each scan of the batch is shown once, in order, with its own time and changes.
+  claim before Player<P>.show(_, scan) {
+    index = scan.number - old @scan_count - 1
+    batch.times.get(index) == scan.time.ms() and scan.changes == batch.found.of_scan(index)
+  }
+
+  claim if succeeds {
+    Player.show.calls.size == batch.times.size and @scan_count == old @scan_count + batch.times.size
+  }
+
   @printer.prefetch(batch.found.changes)
   var start: Size = 0
   for index, ms in batch.times {
+    invariant @scan_count == old @scan_count + index and start == batch.found.start_of(index)
+
     number = @scan_count + 1
     time = recording.time_from_ms(ms)
       else fail @stop("the time of scan {number} isn't in the years 1970 to 9999")
 
     if time < @latest { fail @stop("scan {number} is older than the one before it") }
     end = batch.found.ends[index]
-    @printer.add(Scan { number, time, changes: batch.found.changes[start..end] }, edit @out)
-    (@scan_count, @latest, start) = (number, time, end)
+    @show(Scan { number, time, changes: batch.found.changes[start..end] })
+    start = end
   }
 }
 
@@ -49,6 +71,8 @@ fn Player.stop(edit self, message: Str) -> Damage {
 
 // `spare_bytes` is what followed the last whole scan.
 fn Player.finish(edit self, spare_bytes: Int) {
+  claim if succeeds { spare_bytes <= 0 and @scan_count != 0 }
+
   if spare_bytes > 0 { fail @stop("scan {@scan_count + 1} is cut short") }
   if @scan_count == 0 { fail @stop("there are no scans") }
   @printer.finish(none, edit @out)
@@ -79,6 +103,7 @@ pub fn print_scans<P: Printer + Owned>(
       and start <= size - scan_size {
     layout = Layout { start, breaker_count, scan_count: (size - start) / scan_size }
     player = play_file(opened, layout, sizes, player)
+    if player.scan_count != layout.scan_count { panic("the spans should have covered the file") }
     player.finish((size - start) % scan_size)
   } else {
     player.play_stream(edit stream, edit known)
@@ -97,13 +122,47 @@ fn play_file<P: Printer + Owned>(
     :in_order,
     initial,
     span => batches.read(file, layout, span, sizes),
-    (edit player, take first_attempt) => {
-      var attempt = first_attempt
-      while player.play_attempt(attempt) is some(rest) {
-        attempt = batches.read(file, layout, rest, sizes)
-      }
-    },
+    (edit player, take attempt) => player.play_span(attempt, file, layout, sizes),
   )
+}
+
+// Plays an attempt, and then reads and plays whatever it left of its span.
+fn Player.play_span(
+  edit self,
+  take first_attempt: Attempt,
+  file: io.File,
+  layout: Layout,
+  sizes: Sizes,
+) {
+  // That the cores hand in their spans in order is checked on every call.
+  require first_attempt.span.first == @scan_count
+  require first_attempt.span.first + first_attempt.batch.times.size <= first_attempt.span.end
+  claim never uses files except [files.read]
+  claim if succeeds { @scan_count == (old first_attempt).span.end }
+
+  // Each batch goes on from the scan where the last one stopped.
+  claim before Player<P>.play(player, batch) {
+    every contents: List<u8> {
+      if io.holds(file.name, contents)
+          and layout.agrees((old first_attempt).batch, contents, (old first_attempt).span.first) {
+        layout.agrees(batch, contents, player.scan_count)
+      }
+    }
+  }
+
+  var attempt = first_attempt
+  while @play_attempt(attempt) is some(rest) {
+    invariant attempt.span.first == @scan_count and attempt.span.end == (old first_attempt).span.end
+    invariant attempt.span.first + attempt.batch.times.size <= attempt.span.end
+    invariant every contents: List<u8> {
+      if io.holds(file.name, contents)
+          and layout.agrees((old first_attempt).batch, contents, (old first_attempt).span.first) {
+        layout.agrees(attempt.batch, contents, @scan_count)
+      }
+    }
+
+    attempt = batches.read(file, layout, rest, sizes)
+  }
 }
 
 // Returns the part of the attempt's span that's still to be read.
