@@ -18,7 +18,7 @@ pub fn Batch.new() -> Batch {
 }
 
 // The number in the first 8 bytes of one of `scans`.
-spec fn time_of(scans: [u8], scan_size: Int, index: Int) -> Int {
+pub spec fn time_of(scans: [u8], scan_size: Int, index: Int) -> Int {
   at = index * scan_size
   if 0 <= at <= scans.size - time_size { little_endian(scans[at..at + time_size]) } else { 0 }
 }
@@ -110,8 +110,8 @@ pub data Sizes {
   enough_changes: Size where it > 0 = 64 * 1024,
 }
 
-// Where the whole scans are in a file. They're counted from 0.
-pub data Layout { start: Size, breaker_count: Size, scan_count: Size }
+// Where the scans are in a file. They're counted from 0.
+pub data Layout { start: Size, breaker_count: Size }
 
 pub spec fn Layout.scans_in(self, contents: [u8]) -> [u8] { contents[min(@start, contents.size)..] }
 
@@ -121,23 +121,34 @@ pub spec fn Layout.agrees(self, batch: Batch, contents: [u8], first: Int) -> Boo
     or batch.is_from(@scans_in(contents), changes.nothing_known(@breaker_count), first)
 }
 
+// Whether a reader of such a file is ready for the scan at `index`: it's at that scan's start, and
+// `known` has the bits of the scan before.
+pub spec fn Layout.is_ready(self, position: Int, known: [u8], contents: [u8], index: Int) -> Bool {
+  scan_size = time_size + @breaker_count
+  index >= 0
+    and position == @start + index * scan_size
+    and known.size == @breaker_count
+    and known
+      == bits_before(changes.nothing_known(@breaker_count), @scans_in(contents), scan_size, index)
+}
+
 pub data Span { first: Size, end: Size } where 0 < first < end
 
 // Divides the scans after the first into the spans that each make a batch.
-pub fn Layout.spans(self, sizes: Sizes) -> List<Span> {
+pub fn Layout.spans(self, scan_count: Size, sizes: Sizes) -> List<Span> {
   // Each of those scans is in one span, and the spans are in order.
-  claim (result.last()?.end else 1) == max(@scan_count, 1)
+  claim (result.last()?.end else 1) == max(scan_count, 1)
   claim every i, span in result { span.first == (result.get(i - 1)?.end else 1) }
 
   fitting = sizes.batch_bytes / (time_size + @breaker_count)
   step = max(sizes.min_scans, min(fitting, sizes.max_scans))
   var spans = List<Span>()
   var first: Size = 1
-  while first < @scan_count {
-    invariant first == (spans.last()?.end else 1) and first <= max(@scan_count, 1)
+  while first < scan_count {
+    invariant first == (spans.last()?.end else 1) and first <= max(scan_count, 1)
     invariant every i, span in spans { span.first == (spans.get(i - 1)?.end else 1) }
 
-    end = min(first + step, @scan_count)
+    end = min(first + step, scan_count)
     spans.push(Span { first, end })
     first = end
   }

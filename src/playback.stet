@@ -87,38 +87,89 @@ pub fn print_scans<P: Printer + Owned>(
   take printer: P,
   sizes: Sizes = Sizes {},
 ) {
+  // A stream is taken up where the first scan left it.
+  claim before Player<P>.play_stream(player, stream, known, layout) {
+    layout.start == (old input).reader.position()
+      and layout.breaker_count == breaker_count
+      and every contents: List<u8> {
+        if io.holds(stream.name, contents) {
+          layout.is_ready(stream.position(), known, contents, player.scan_count)
+        }
+      }
+  }
+
+  // And so is a file.
+  claim before play_file<P>(_, layout, _, _, player) {
+    layout == Layout { start: (old input).reader.position(), breaker_count }
+      and player.scan_count == 1
+  }
+
   Input { reader, file } = take input
   var stream = reader, player = Player { printer }, known = changes.before_first_scan(breaker_count)
   scan_size = time_size + breaker_count
-  start = stream.position()
-  if recording.fill(edit stream, scan_size) >= scan_size {
-    player.play(Batch.of_first_scan(edit known, stream.buffered()[..scan_size]))
-    player.out.flush()
-    stream.skip(scan_size)
-  }
-
+  layout = Layout { start: stream.position(), breaker_count }
+  player.play_first(edit stream, edit known)
   if file is some(opened)
       and stream.size() is some(size)
       and player.scan_count == 1
-      and start <= size - scan_size {
-    layout = Layout { start, breaker_count, scan_count: (size - start) / scan_size }
-    player = play_file(opened, layout, sizes, player)
-    if player.scan_count != layout.scan_count { panic("the spans should have covered the file") }
-    player.finish((size - start) % scan_size)
+      and layout.start <= size - scan_size {
+    scan_count = (size - layout.start) / scan_size
+    player = play_file(opened, layout, scan_count, sizes, player)
+    if player.scan_count != scan_count { panic("the spans should have covered the file") }
+    player.finish((size - layout.start) % scan_size)
   } else {
-    player.play_stream(edit stream, edit known)
+    player.play_stream(edit stream, edit known, layout)
   }
+}
+
+// Plays the first scan, if there's a whole one.
+fn Player.play_first(edit self, edit input: io.Reader, edit known: [u8]) {
+  proved require @scan_count == 0 and known == changes.nothing_known(known.size)
+  claim never uses files except [files.read]
+  spec layout = Layout { start: (old input).position(), breaker_count: (old known).size }
+
+  claim before Player<P>.play(_, batch) {
+    every contents: List<u8> {
+      if io.holds((old input).name, contents) { layout.agrees(batch, contents, 0) }
+    }
+  }
+
+  claim every contents: List<u8> {
+    if succeeds and io.holds(input.name, contents) {
+      layout.is_ready(input.position(), known, contents, @scan_count)
+    }
+  }
+
+  claim input.name == (old input).name
+
+  scan_size = time_size + known.size
+  if recording.fill(edit input, scan_size) < scan_size { return }
+  spec scan = input.buffered()[..scan_size]
+  batch = Batch.of_first_scan(edit known, input.buffered()[..scan_size])
+  prove every contents: List<u8> {
+    if io.holds(input.name, contents) {
+      layout.agrees(batch, contents, 0)
+        and layout.is_ready(input.position() + scan_size, known, contents, 1)
+    }
+  } by {
+    batches.same_statuses(scan, layout.scans_in(contents), scan_size, known.size, 0, 0)
+  }
+
+  @play(batch)
+  @out.flush()
+  input.skip(scan_size)
 }
 
 // Nearly all of the time goes on reading, so every core reads and compares batches of its own.
 fn play_file<P: Printer + Owned>(
   file: io.File,
   layout: Layout,
+  scan_count: Size,
   sizes: Sizes,
   take initial: Player<P>,
 ) -> Player<P> {
   cores.fold(
-    layout.spans(sizes),
+    layout.spans(scan_count, sizes),
     :in_order,
     initial,
     span => batches.read(file, layout, span, sizes),
@@ -180,11 +231,70 @@ fn Player.play_attempt(edit self, attempt: Attempt) -> Span? {
   }
 }
 
-fn Player.play_stream(edit self, edit input: io.Reader, edit known: [u8]) {
+// Only the claims need `_layout`.
+fn Player.play_stream(edit self, edit input: io.Reader, edit known: [u8], _layout: Layout) {
+  claim never uses files except [files.read]
+
+  // Each batch goes on from the scan where the last one stopped.
+  claim before Player<P>.play(player, batch) {
+    every contents: List<u8> {
+      if io.holds((old input).name, contents)
+          and _layout.is_ready((old input).position(), old known, contents, old @scan_count) {
+        _layout.agrees(batch, contents, player.scan_count)
+      }
+    }
+  }
+
+  // It succeeds only if the input ends just where its last scan does.
+  claim every contents: List<u8> {
+    if succeeds
+        and io.holds(input.name, contents)
+        and _layout.is_ready((old input).position(), old known, contents, old @scan_count) {
+      _layout.start + @scan_count * (time_size + known.size) >= min(contents.size, input.end)
+    }
+  }
+
   scan_size = time_size + known.size
   while recording.fill(edit input, scan_size) >= scan_size {
+    invariant input.name == (old input).name and input.end == (old input).end
+    invariant every contents: List<u8> {
+      if io.holds(input.name, contents)
+          and _layout.is_ready((old input).position(), old known, contents, old @scan_count) {
+        _layout.is_ready(input.position(), known, contents, @scan_count)
+      }
+    }
+
     var batch = Batch()
-    input.skip(batch.add(edit known, input.buffered(), Size.largest()))
+    spec empty = batch
+    spec was_known = known
+    used = batch.add(edit known, input.buffered(), Size.largest())
+    prove every contents: List<u8> {
+      if io.holds(input.name, contents)
+          and _layout.is_ready((old input).position(), old known, contents, old @scan_count) {
+        _layout.agrees(batch, contents, @scan_count)
+          and _layout.is_ready(
+            input.position() + used,
+            known,
+            contents,
+            @scan_count + batch.times.size,
+          )
+      }
+    } by {
+      batches.reads_a_batch(
+        _layout,
+        empty,
+        batch,
+        was_known,
+        known,
+        input.buffered(),
+        used,
+        input.position(),
+        contents,
+        @scan_count,
+      )
+    }
+
+    input.skip(used)
     @play(batch)
 
     // A pipe may keep us waiting, so what it has sent so far is printed first.

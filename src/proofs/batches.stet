@@ -2,7 +2,7 @@
 part of batches
 
 // A scan is the same in a part of a run of scans as in the whole, where `skipped` come before it.
-proof fn same_statuses(
+pub proof fn same_statuses(
   part: [u8],
   whole: [u8],
   scan_size: Int,
@@ -82,4 +82,29 @@ proof fn reads_on(
     changes.changes_in(was_known, bytes, scan_size, i)
       == changes.changes_in(unseen, scans, scan_size, skipped + i)
   }
+}
+
+// The same for a batch that's made from one read.
+pub proof fn reads_a_batch(
+  layout: Layout,
+  empty: Batch,
+  batch: Batch,
+  was_known: [u8],
+  known: [u8],
+  bytes: [u8],
+  used: Int,
+  position: Int,
+  contents: [u8],
+  first: Int,
+) {
+  require layout.is_ready(position, was_known, contents, first),
+    appears_at(contents, bytes, position)
+  require empty.times.is_empty(),
+    batch.follows(empty, was_known, bytes, used),
+    known.size == was_known.size
+  require known == bits_before(was_known, bytes, time_size + layout.breaker_count, batch.times.size)
+  claim layout.agrees(batch, contents, first)
+  claim layout.is_ready(position + used, known, contents, first + batch.times.size)
+
+  reads_on(layout, empty, batch, was_known, known, bytes, used, contents, first)
 }
