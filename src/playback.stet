@@ -2,7 +2,7 @@
 import cores
 import io
 import ./batches { Attempt, Batch, Layout, Sizes, Span }
-import ./changes { Change }
+import ./changes { Change, is_in_order }
 import ./output { Output }
 import ./recording { Damage, Input, Scan, Unreadable, time_size }
 
@@ -11,7 +11,9 @@ pub trait Printer {
   // Says which changes are coming. Reading the scans pushes all else out of the cache, and it's
   // quicker to fetch what a whole batch needs at once.
   prefetch(self, coming: [Change])
+
   add(edit self, scan: Scan, edit out: Output) fails io.Error
+    proved require is_in_order(scan.changes)
 
   // Follows the last scan. `damage` is what stopped the scans early, if anything did.
   finish(edit self, damage: Damage?, edit out: Output) fails io.Error
@@ -28,6 +30,7 @@ type Player<P: Printer> {
 inline fn Player.show(edit self, scan: Scan) {
   // The scans come one at a time, and never with a time that goes back.
   proved require scan.number == @scan_count + 1 and scan.time >= @latest
+  proved require is_in_order(scan.changes)
   claim if succeeds { @scan_count == scan.number and @latest == scan.time }
 
   @printer.add(scan, edit @out)

@@ -1,8 +1,11 @@
 // Follows every breaker through the scans, and groups the events by the scan that first showed
 // them.
+part proofs/timeline
+
 import ./breaker { Breaker, Event, first_event }
+import ./changes { Change, differences, is_in_order }
 import ./recording { Scan }
-import ./status { reading_of }
+import ./status { Reading, reading_of, relevant_bits }
 
 pub data Timing { stall_limit: Duration, reclose_window: Duration } where stall_limit > 0s
 
@@ -23,50 +26,311 @@ pub type Timeline {
   // a look. That way a quiet scan needn't visit every breaker.
   movements: Deque<Movement> = Deque(),
 }
+  claim @latest is not none or (@breakers.is_empty() and @movements.is_empty())
+  claim if @latest is some(latest) { is_waiting(@movements.items(), @breakers, latest) }
 
-pub fn Timeline.new(timing: Timing) -> Timeline { Timeline { timing } }
+// Whether every breaker that may yet stall is in the queue, which is in the order of time.
+spec fn is_waiting(movements: [Movement], breakers: [Breaker], latest: Moment) -> Bool {
+  (every movement in movements {
+    movement.start <= latest and movement.breaker < breakers.size
+  })
+    and (every j in 0..movements.size {
+      every i in 0..j { movements[i].start <= movements[j].start }
+    })
+    and every b in 0..breakers.size {
+      not may_stall(breakers[b]) or any movement in movements {
+        movement.breaker == b and movement.start == breakers[b].since
+      }
+    }
+}
+
+spec fn may_stall(breaker: Breaker) -> Bool {
+  breaker.reading == :trusted(:moving) and not breaker.is_stalled
+}
+
+pub fn Timeline.new(timing: Timing) -> Timeline {
+  claim result.latest is none and result.timing == timing
+
+  Timeline { timing }
+}
+
+// A breaker after a scan, and what there is to say about it.
+data Outcome { breaker: Breaker, event: Event? }
+
+// These two are the plain way to follow a breaker, which `add` is proved to agree with: give it its
+// reading in every scan, and then ask whether it has stalled.
+fn observed(
+  before: Breaker,
+  reading: Reading,
+  previous: Moment,
+  now: Moment,
+  timing: Timing,
+) -> Outcome {
+  var breaker = copy before
+  event = breaker.observe(reading, previous, now, timing.reclose_window)
+  Outcome { breaker, event }
+}
+
+fn checked(before: Breaker, now: Moment, timing: Timing) -> Outcome {
+  var breaker = copy before
+  event = breaker.check_stall(now, timing.stall_limit)
+  Outcome { breaker, event }
+}
+
+// What its reading in the next scan makes of a breaker.
+spec fn Timeline.news(self, scan: Scan, b: Int) -> Outcome {
+  require 0 <= b < if @latest is none { scan.changes.size } else { @breakers.size }
+
+  previous = @latest else {
+    reading = reading_of(scan.changes[b].bits)
+    return Outcome { breaker: Breaker(reading, scan.time), event: first_event(reading) }
+  }
+
+  observed(
+    @breakers[b],
+    reading_in(scan.changes, b, @breakers[b].reading),
+    previous,
+    scan.time,
+    @timing,
+  )
+}
+
+// A breaker's reading in a scan with these changes, if it was `before` in the scan before.
+spec fn reading_in(changes: [Change], b: Int, before: Reading) -> Reading {
+  if changes.first_where(change => change.breaker == b) is some(change) {
+    reading_of(change.bits)
+  } else {
+    before
+  }
+}
+
+// With the changes that are extracted, that's what the breaker's own byte in the scan says.
+pub proof fn reading_is_its_own(known: [u8], statuses: [u8], b: Size, before: Reading) {
+  require known.size == statuses.size, b < known.size, known.size <= Size.largest()
+  require known[b] <= relevant_bits, before == reading_of(known[b])
+  claim reading_in(differences(known, statuses), b, before) == reading_of(statuses[b] % 16)
+}
+
+spec fn is_ascending(entries: [Entry]) -> Bool {
+  every j in 0..entries.size {
+    every i in 0..j { entries[i].breaker < entries[j].breaker }
+  }
+}
+
+// Whether the event, if there is one, is listed for this breaker.
+spec fn has_entry(entries: [Entry], b: Int, event: Event?) -> Bool {
+  event is none or any entry in entries { entry.breaker == b and entry.event == event }
+}
 
 pub fn Timeline.add(edit self, scan: Scan) -> Step {
+  require (@latest else scan.time) <= scan.time
+  proved require is_in_order(scan.changes)
+
+  // The events stand under this scan, which is timed from the one before.
+  claim result.number == scan.number and result.time == scan.time and result.after == old @latest
+  claim @latest == scan.time and @timing == old @timing
+  claim @breakers.size == if old @latest is none { scan.changes.size } else { (old @breakers).size }
+
+  // Each breaker gets its own reading and is checked for a stall, and whatever it says is listed.
+  claim every b in 0..@breakers.size {
+    news = (old self).news(scan, b)
+    stall = checked(news.breaker, scan.time, @timing)
+    @breakers[b] == stall.breaker
+      and has_entry(result.entries, b, news.event)
+      and has_entry(result.entries, b, stall.event)
+  }
+
+  // Nothing else is listed, and nothing twice.
+  claim every entry in result.entries {
+    entry.breaker < @breakers.size and {
+      news = (old self).news(scan, entry.breaker)
+      entry.event == news.event or entry.event == checked(news.breaker, scan.time, @timing).event
+    }
+  }
+
+  claim is_ascending(result.entries)
+
+  // No breaker is left moving past the limit without being reported.
+  claim every breaker in @breakers {
+    not may_stall(breaker) or scan.time - breaker.since < @timing.stall_limit
+  }
+
   after = @latest
-  if after is none { @breakers.reserve_exact(scan.changes.size) }
-  var entries = List<Entry>()
-  for change in scan.changes {
-    reading = reading_of(change.bits)
-    news = if after is some(previous) {
-      @breakers[change.breaker].observe(reading, previous, scan.time, @timing.reclose_window)
-    } else {
-      // The first scan lists every breaker, in order.
-      @breakers.push(Breaker(reading, scan.time))
-      first_event(reading)
-    }
-
-    event = news else continue
-    entries.push(Entry { breaker: change.breaker, event })
-    if reading == :trusted(:moving) {
-      @movements.push_back(Movement { breaker: change.breaker, start: scan.time })
-    }
+  var entries = if after is some(previous) {
+    observe_changes(edit @breakers, edit @movements, scan.changes, previous, scan.time, @timing)
+  } else {
+    start_breakers(edit @breakers, edit @movements, scan.changes, scan.time)
   }
 
-  stalls = @stalls(scan.time)
-  if not stalls.is_empty() {
-    entries.append(stalls)
-    entries.sort_by(entry => entry.breaker)
+  prove every b in 0..@breakers.size {
+    @breakers[b] == (old self).news(scan, b).breaker
+      and has_entry(entries, b, (old self).news(scan, b).event)
   }
+
+  prove every entry in entries {
+    entry.breaker < @breakers.size
+      and entry.event == (old self).news(scan, entry.breaker).event
+      and @breakers[entry.breaker].since == scan.time
+  }
+
+  stalls = find_stalls(edit @breakers, edit @movements, scan.time, @timing)
+  prove every entry in entries {
+    every stall in stalls { entry.breaker != stall.breaker }
+  }
+
+  if not stalls.is_empty() { merge(edit entries, stalls) }
 
   @latest = scan.time
   Step { number: scan.number, after, time: scan.time, entries }
 }
 
-fn Timeline.stalls(edit self, now: Moment) -> List<Entry> {
+// Adds the stalls to the scan's other events, in the order of the breakers.
+fn merge(edit entries: List<Entry>, stalls: [Entry]) {
+  proved require is_ascending(entries), is_distinct(stalls)
+  proved require every entry in entries {
+    every stall in stalls { entry.breaker != stall.breaker }
+  }
+
+  claim is_ascending(entries)
+  claim every entry in entries { (old entries).has(entry) or stalls.has(entry) }
+  claim every entry in old entries { entries.has(entry) }
+  claim every entry in stalls { entries.has(entry) }
+
+  entries.extend(stalls)
+  prove is_distinct(entries)
+  entries.sort_by(entry => entry.breaker)
+}
+
+fn start_breakers(
+  edit breakers: List<Breaker>,
+  edit movements: Deque<Movement>,
+  changes: [Change],
+  now: Moment,
+) -> List<Entry> {
+  proved require breakers.is_empty() and movements.is_empty()
+  claim breakers.size == changes.size
+    and is_waiting(movements.items(), breakers, now)
+    and is_ascending(result)
+  claim every b, change in changes {
+    change.breaker == b
+      and breakers[b] == Breaker(reading_of(change.bits), now)
+      and has_entry(result, b, first_event(reading_of(change.bits)))
+  }
+
+  claim every entry in result {
+    entry.breaker < changes.size
+      and entry.event == first_event(reading_of(changes[entry.breaker].bits))
+  }
+
+  breakers.reserve_exact(changes.size)
+  var entries = List<Entry>()
+  for breaker, change in changes {
+    invariant breakers.size == breaker
+      and is_waiting(movements.items(), breakers, now)
+      and is_ascending(entries)
+    invariant every b in 0..breaker {
+      changes[b].breaker == b
+        and breakers[b] == Breaker(reading_of(changes[b].bits), now)
+        and has_entry(entries, b, first_event(reading_of(changes[b].bits)))
+    }
+
+    invariant every entry in entries {
+      entry.breaker < breaker
+        and entry.event == first_event(reading_of(changes[entry.breaker].bits))
+    }
+
+    if change.breaker != breaker { panic("the first scan should list every breaker") }
+    reading = reading_of(change.bits)
+    breakers.push(Breaker(reading, now))
+    event = first_event(reading) else continue
+    entries.push(Entry { breaker, event })
+    if reading == :trusted(:moving) { movements.push_back(Movement { breaker, start: now }) }
+  }
+
+  entries
+}
+
+fn observe_changes(
+  edit breakers: List<Breaker>,
+  edit movements: Deque<Movement>,
+  changes: [Change],
+  previous: Moment,
+  now: Moment,
+  timing: Timing,
+) -> List<Entry> {
+  proved require is_in_order(changes),
+    previous <= now,
+    is_waiting(movements.items(), breakers, previous)
+  claim is_observed(old breakers, changes, previous, now, timing, breakers, result)
+  claim is_waiting(movements.items(), breakers, now)
+
+  var entries = List<Entry>()
+  for index, change in changes {
+    invariant is_observed(old breakers, changes[..index], previous, now, timing, breakers, entries)
+    invariant is_waiting(movements.items(), breakers, now)
+    invariant every entry in entries { index > 0 and entry.breaker <= changes[index - 1].breaker }
+
+    proof one_more_change(changes, index)
+    reading = reading_of(change.bits)
+    event =
+      breakers[change.breaker].observe(reading, previous, now, timing.reclose_window) else continue
+    entries.push(Entry { breaker: change.breaker, event })
+    if reading == :trusted(:moving) {
+      movements.push_back(Movement { breaker: change.breaker, start: now })
+    }
+  }
+
+  entries
+}
+
+fn find_stalls(
+  edit breakers: List<Breaker>,
+  edit movements: Deque<Movement>,
+  now: Moment,
+  timing: Timing,
+) -> List<Entry> {
+  proved require is_waiting(movements.items(), breakers, now)
+  claim breakers.size == (old breakers).size
+    and is_waiting(movements.items(), breakers, now)
+    and is_distinct(result)
+  claim every b in 0..breakers.size {
+    outcome = checked((old breakers)[b], now, timing)
+    breakers[b] == outcome.breaker and has_entry(result, b, outcome.event)
+  }
+
+  claim every entry in result {
+    entry.breaker < breakers.size
+      and entry.event == checked((old breakers)[entry.breaker], now, timing).event
+  }
+
   var found = List<Entry>()
-  while @movements.first() is some(oldest) and now - oldest.start >= @timing.stall_limit {
+  while movements.first() is some(oldest) and now - oldest.start >= timing.stall_limit {
+    invariant breakers.size == (old breakers).size
+      and is_waiting(movements.items(), breakers, now)
+      and is_distinct(found)
+    invariant every b in 0..breakers.size {
+      outcome = checked((old breakers)[b], now, timing)
+      breakers[b] == (old breakers)[b]
+        or (breakers[b] == outcome.breaker and has_entry(found, b, outcome.event))
+    }
+
+    invariant every entry in found {
+      entry.breaker < breakers.size
+        and breakers[entry.breaker].is_stalled
+        and entry.event == checked((old breakers)[entry.breaker], now, timing).event
+    }
+
     breaker = oldest.breaker
-    _ = @movements.pop_front()
+    _ = movements.pop_front()
 
     // The breaker goes by its own present movement, so one that has since ended does no harm.
-    if @breakers[breaker].check_stall(now, @timing.stall_limit) is some(event) {
+    if breakers[breaker].check_stall(now, timing.stall_limit) is some(event) {
       found.push(Entry { breaker, event })
     }
+  }
+
+  prove every b in 0..breakers.size {
+    not may_stall(breakers[b]) or now - breakers[b].since < timing.stall_limit
   }
 
   found
