@@ -56,3 +56,9 @@ test "nothing is pieced together across a doubtful reading" {
   expect events("co?oc").last() == :closed
   expect not events("cmm?mm").any(event => event is :stalled(_))
 }
+
+test "the time of an opening is never taken for the time that a breaker was last seen" {
+  open_at_3 = Sighting { state: :open, time: second(3) }
+  expect events("cooo??c") == [:opened, :lost(:unreliable), :regained(:closed, open_at_3)]
+  expect events("c?cooc").last() == :reclosed(2s)
+}

@@ -1,12 +1,12 @@
 // The account that the control room reads: a timeline, each breaker's state, and the totals.
-import ./breaker { Breaker, Event }
+import ./breaker { Breaker, Event, Sighting }
 import ./changes { Change }
 import ./names { Names }
 import ./output { Output }
 import ./playback { Printer }
 import ./recording { Damage, Scan }
 import ./stamps { Stamper }
-import ./status { Fault }
+import ./status { Fault, State }
 import ./timeline { Entry, Step, Timeline, Timing }
 
 // A longer name sticks out of its column, so that it doesn't widen every line.
@@ -46,6 +46,11 @@ pub Report is Printer {
   fn add(edit self, scan: Scan, edit out: Output) {
     // What's printed for the scan starts with the heading for all of its events.
     claim Timeline.add.calls.size <= 1 and add_step.calls.size <= 1
+    claim before Timeline.add(_, given) { given == scan }
+    claim before add_step(_, _, _, printed) {
+      any Timeline.add returned step { printed == step }
+    }
+
     claim any Timeline.add returned step {
       title = if step.after is none { "TIMELINE\n" } else { "" }
       is_under_heading((old out).so_far() + title.bytes, out.so_far(), step)
@@ -61,6 +66,15 @@ pub Report is Printer {
 
   // Prints all that follows the timeline.
   fn finish(edit self, damage: Damage?, edit out: Output) {
+    // Each breaker's state stands beside its own name, and is as of the latest scan.
+    claim before add_name(_, _, index) { index == add_state.calls.size }
+    claim before add_state(_, _, breaker, time) {
+      (old @timeline).breakers.get(add_state.calls.size) == breaker
+        and time == (old @timeline).latest
+    }
+
+    claim if succeeds { add_state.calls.size == @timeline.breakers.size }
+
     latest = @timeline.latest else return
     if @totals.events == 0 { out.text.add("Nothing happened.\n") }
     if damage is some(found) {
@@ -109,6 +123,7 @@ fn add_step(edit text: Text, edit stamper: Stamper, names: Names, step: Step) {
 
   // Every event has a line.
   claim add_event.calls.size == step.entries.size
+  claim before add_entries(_, _, _, entries) { entries == step.entries }
 
   if step.entries.is_empty() { return }
   add_heading(edit text, edit stamper, step)
@@ -119,7 +134,11 @@ fn add_entries(edit text: Text, edit stamper: Stamper, names: Names, entries: [E
   // Several events of one scan always stand under a heading that says their order is unknown.
   proved require if entries.size > 1 { text.ends_with(order_unknown) }
   claim text.starts_with(old text)
-  claim add_event.calls.size == entries.size
+
+  // Each entry gets one line, with its own breaker's name and its own event.
+  claim add_name.calls.size == entries.size and add_event.calls.size == entries.size
+  claim before add_name(_, _, breaker) { entries.get(add_event.calls.size)?.breaker == breaker }
+  claim before add_event(_, _, event) { entries.get(add_event.calls.size)?.event == event }
 
   for entry in entries {
     add_name(edit text, names, entry.breaker)
@@ -157,7 +176,24 @@ table fault_text(fault: Fault) -> Str {
   :contradictory => "READING CONTRADICTORY"
 }
 
+// A breaker that's trustworthy again is given its state. If that's new, the line also has the old
+// state and when it was last seen, and doesn't say that the breaker operated.
+spec fn regained_line(state: State, before: Sighting?) -> [u8] {
+  last = before else return "first trustworthy reading: {state.name}\n".bytes
+  if last.state == state {
+    return "trustworthy again: {state.name}, as when last seen\n".bytes
+  }
+
+  "trustworthy again: {state.name}; changed unseen from {last.state.name} some time after ".bytes
+    + stamps.text_of(last.time)
+    + ['\n']
+}
+
 fn add_event(edit text: Text, edit stamper: Stamper, event: Event) {
+  claim if event is :regained(state, before) {
+    text.bytes == (old text).bytes + regained_line(state, before)
+  }
+
   match event {
     :moving(some(from)) => text.add("began to move from {from.name}\n")
     :moving(none) => text.add("moving\n")
@@ -179,7 +215,16 @@ fn add_event(edit text: Text, edit stamper: Stamper, event: Event) {
   }
 }
 
+spec fn state_words(breaker: Breaker, latest: Moment) -> [u8] {
+  last = breaker.last_trusted(latest) else return "unknown;".bytes
+  if breaker.reading is :trusted(_) { return "{last.state.name} since ".bytes }
+  "{last.state.name} when last seen at ".bytes + stamps.text_of(last.time)
+}
+
 fn add_state(edit text: Text, edit stamper: Stamper, breaker: Breaker, latest: Moment) {
+  // The line goes on with the last trustworthy state, and with its time if that isn't the present.
+  claim ((old text).bytes + state_words(breaker, latest)).is_prefix_of(text.bytes)
+
   since = stamper.stamp(breaker.since)
   match breaker.reading {
     :trusted(state) if breaker.is_stalled =>
