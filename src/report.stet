@@ -141,6 +141,8 @@ fn add_entries(edit text: Text, edit stamper: Stamper, names: Names, entries: [E
   claim before add_event(_, _, event) { entries.get(add_event.calls.size)?.event == event }
 
   for entry in entries {
+    invariant text.starts_with(old text)
+
     add_name(edit text, names, entry.breaker)
     add_event(edit text, edit stamper, entry.event)
   }
@@ -165,6 +167,10 @@ const spaces: Text = " ".repeat(max_column_width)
 
 // Starts a line with the column of names.
 inline fn add_name(edit text: Text, names: Names, breaker: Size) {
+  claim ((old text).bytes + "  ".bytes + names.name_of(breaker) + "  ".bytes).is_prefix_of(
+    text.bytes
+  )
+
   name = names.at(breaker)
   width = min(names.longest, max_column_width)
   text.add("  {name}  ")
@@ -190,6 +196,7 @@ spec fn regained_line(state: State, before: Sighting?) -> [u8] {
 }
 
 fn add_event(edit text: Text, edit stamper: Stamper, event: Event) {
+  claim text.starts_with(old text)
   claim if event is :regained(state, before) {
     text.bytes == (old text).bytes + regained_line(state, before)
   }
