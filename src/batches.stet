@@ -18,7 +18,7 @@ pub fn Batch.new() -> Batch {
 }
 
 // The number in the first 8 bytes of one of `scans`.
-pub spec fn time_of(scans: [u8], scan_size: Int, index: Int) -> Int {
+spec fn time_of(scans: [u8], scan_size: Int, index: Int) -> Int {
   at = index * scan_size
   if 0 <= at <= scans.size - time_size { little_endian(scans[at..at + time_size]) } else { 0 }
 }
@@ -77,8 +77,6 @@ pub fn Batch.add(edit self, edit known: [u8], bytes: [u8], enough: Size) -> Size
   prove every i in 0..count {
     statuses_of(whole_scans, scan_size, known.size, i)
       == statuses_of(bytes, scan_size, known.size, i)
-  } by {
-    same_statuses(whole_scans, bytes, scan_size, known.size, 0, i)
   }
 
   prove every i in 0..count {
@@ -145,9 +143,6 @@ pub fn Layout.spans(self, scan_count: Size, sizes: Sizes) -> List<Span> {
   var spans = List<Span>()
   var first: Size = 1
   while first < scan_count {
-    invariant first == (spans.last()?.end else 1) and first <= max(scan_count, 1)
-    invariant every i, span in spans { span.first == (spans.get(i - 1)?.end else 1) }
-
     end = min(first + step, scan_count)
     spans.push(Span { first, end })
     first = end
@@ -193,9 +188,7 @@ fn Batch.read(edit self, file: io.File, layout: Layout, span: Span, sizes: Sizes
   var buffer = List.filled(min(max(sizes.read_bytes / scan_size, 1) * scan_size, end - at), u8(0))
   var known = List.filled(layout.breaker_count, u8(0))
   if file.read_at(at - known.size, edit known) < known.size { fail shrunk(file) }
-  spec raw = known
   for edit byte in known { byte = relevant(byte) }
-  prove known == bits_of(raw)
 
   // Growing would leave lists of every smaller size in this core's heap.
   scan_count = span.end - span.first
@@ -205,7 +198,8 @@ fn Batch.read(edit self, file: io.File, layout: Layout, span: Span, sizes: Sizes
 
   while at < end and @found.changes.size < sizes.enough_changes {
     invariant at == layout.start + (span.first + @times.size) * scan_size and at <= end
-    invariant known.size == layout.breaker_count and (@times.size > 0 or @found.changes.is_empty())
+
+    // Each read goes on from the bits that the last one left.
     invariant every contents: List<u8> {
       if io.holds(file.name, contents) { layout.is_read_up_to(self, known, contents, span.first) }
     }

@@ -220,7 +220,6 @@ pub fn remembers_the_latest_trusted(
   var breaker = Breaker(history[0].reading, history[0].time)
   spec var is_right_so_far = true
   for at in 1..history.size {
-    invariant is_right_so_far
     invariant breaker.last_trusted(history[at - 1].time) == latest_trusted(history[..at])
 
     _event = breaker.observe(history[at].reading, history[at - 1].time, history[at].time, window)

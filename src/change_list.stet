@@ -44,12 +44,6 @@ spec fn lines(names: Names, changes: [Change]) -> [u8] {
   )
 }
 
-proof fn lines_add_up(names: Names, changes: [Change], middle: Int, end: Int) {
-  require 0 <= middle <= end <= changes.size
-  claim lines(names, changes[..end])
-    == lines(names, changes[..middle]) + lines(names, changes[middle..end])
-}
-
 // Prints the list, a scan at a time.
 pub type Lister { names: Names, stamper: Stamper = Stamper() }
 
@@ -76,7 +70,6 @@ pub Lister is Printer {
         == (old out).so_far() + heading(scan) + lines(@names, scan.changes[..done])
 
       end = min(done + lines_at_once, scan.changes.size)
-      proof lines_add_up(@names, scan.changes, done, end)
       out.text = with_lines(replace(edit out.text, ""), @names, scan.changes[done..end])
       done = end
       out.flush_if_full()

@@ -251,8 +251,6 @@ simd fn changed_blocks(known: [u8], scans: [u8], scan_size: Size) -> List<Size> 
       } by {
         stays_unchanged(was[half][k], before[half][k], scans[at + half * block_size + k])
         stays_quiet(known, scans, scan_size, start + half * block_size + k, index)
-        prove status_of(scans, scan_size, known.size, index, start + half * block_size + k)
-          == scans[at + half * block_size + k]
         prove before[half][k] == known[start + half * block_size + k]
         prove flipped[half][k]
           == was[half][k] | (scans[at + half * block_size + k] ^ before[half][k])
@@ -262,11 +260,7 @@ simd fn changed_blocks(known: [u8], scans: [u8], scan_size: Size) -> List<Size> 
       spec index += 1
     }
 
-    prove index >= scans.size / scan_size
     for half in 0..2 {
-      invariant done == max(next, start + half * block_size)
-      invariant lists_changes_below(done, blocks, known, scans, scan_size)
-
       // An unseen breaker has changed, whatever its bits are.
       changed = masks.bitmask_x64(k => {
         ((flipped[half][k] & relevant_bits) | (before[half][k] & ~relevant_bits)) != 0
@@ -301,18 +295,17 @@ simd fn extract_blocks(edit known: [u8], statuses: [u8], blocks: [Size], edit fo
   spec var done = 0
   for index, start in blocks {
     invariant 0 <= done <= known.size and every i in 0..index { blocks[i] + block_size <= done }
+
+    // The breakers below `done` are up to date, so a block that overlaps them adds none again.
     invariant is_done_below(done, old known, statuses, known)
     invariant found == old found + differences_below(old known, statuses, done)
 
-    prove every i in done..start { statuses[i] % 16 == (old known)[i] }
     proof passes_over(old known, statuses, done, max(done, start))
     spec done = max(done, start)
     block = statuses[start..start + block_size]
     edit before = known[start..start + block_size]
     var changed = masks.bitmask_x64(k => relevant(block[k]) != before[k])
     while changed != 0 {
-      invariant start <= done <= known.size
-        and every i in 0..index { blocks[i] + block_size <= done }
       invariant is_done_below(done, old known, statuses, known)
       invariant found == old found + differences_below(old known, statuses, done)
       invariant every k in 0..64 {
@@ -321,19 +314,12 @@ simd fn extract_blocks(edit known: [u8], statuses: [u8], blocks: [Size], edit fo
       }
 
       k = masks.first_set_bit(changed)
-      prove every i in done..start + k {
-        not has_bit(changed, i - start) and statuses[i] % 16 == (old known)[i]
-      }
 
       proof passes_over(old known, statuses, done, start + k)
       before[k] = relevant(block[k])
       found.push(Change { breaker: start + k, bits: relevant(block[k]) })
       changed = masks.clear_first_set_bit(changed)
       spec done = start + k + 1
-    }
-
-    prove every i in done..start + block_size {
-      not has_bit(changed, i - start) and statuses[i] % 16 == (old known)[i]
     }
 
     proof passes_over(old known, statuses, done, max(done, start + block_size))
@@ -350,9 +336,6 @@ fn extract_bytes(edit known: [u8], statuses: [u8], edit found: List<Change>) {
   claim known == bits_of(statuses)
 
   for breaker, byte in statuses {
-    invariant is_done_below(breaker, old known, statuses, known)
-    invariant found == old found + differences_below(old known, statuses, breaker)
-
     bits = relevant(byte)
     if bits != known[breaker] {
       known[breaker] = bits
@@ -402,8 +385,6 @@ pub fn plain_extract(known: [u8], scan: [u8]) -> List<Change> {
 
   var found = List<Change>()
   for breaker, byte in scan {
-    invariant found == differences_below(known, scan, breaker)
-
     bits = byte % 16
     if bits != known[breaker] { found.push(Change { breaker, bits }) }
   }

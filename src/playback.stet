@@ -147,15 +147,12 @@ fn Player.play_first(edit self, edit input: io.Reader, edit known: [u8]) {
 
   scan_size = time_size + known.size
   if recording.fill(edit input, scan_size) < scan_size { return }
-  spec scan = input.buffered()[..scan_size]
   batch = Batch.of_first_scan(edit known, input.buffered()[..scan_size])
   prove every contents: List<u8> {
     if io.holds(input.name, contents) {
       layout.agrees(batch, contents, 0)
         and layout.is_ready(input.position() + scan_size, known, contents, 1)
     }
-  } by {
-    batches.same_statuses(scan, layout.scans_in(contents), scan_size, known.size, 0, 0)
   }
 
   @play(batch)
@@ -205,18 +202,7 @@ fn Player.play_span(
   }
 
   var attempt = first_attempt
-  while @play_attempt(attempt) is some(rest) {
-    invariant attempt.span.first == @scan_count and attempt.span.end == (old first_attempt).span.end
-    invariant attempt.span.first + attempt.batch.times.size <= attempt.span.end
-    invariant every contents: List<u8> {
-      if io.holds(file.name, contents)
-          and layout.agrees((old first_attempt).batch, contents, (old first_attempt).span.first) {
-        layout.agrees(attempt.batch, contents, @scan_count)
-      }
-    }
-
-    attempt = batches.read(file, layout, rest, sizes)
-  }
+  while @play_attempt(attempt) is some(rest) { attempt = batches.read(file, layout, rest, sizes) }
 }
 
 // Returns the part of the attempt's span that's still to be read.

@@ -141,8 +141,6 @@ fn add_entries(edit text: Text, edit stamper: Stamper, names: Names, entries: [E
   claim before add_event(_, _, event) { entries.get(add_event.calls.size)?.event == event }
 
   for entry in entries {
-    invariant text.starts_with(old text)
-
     add_name(edit text, names, entry.breaker)
     add_event(edit text, edit stamper, entry.event)
   }

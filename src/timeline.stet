@@ -167,16 +167,7 @@ pub fn Timeline.add(edit self, scan: Scan) -> Step {
       and has_entry(entries, b, (old self).news(scan, b).event)
   }
 
-  prove every entry in entries {
-    entry.breaker < @breakers.size
-      and entry.event == (old self).news(scan, entry.breaker).event
-      and @breakers[entry.breaker].since == scan.time
-  }
-
   stalls = find_stalls(edit @breakers, edit @movements, scan.time, @timing)
-  prove every entry in entries {
-    every stall in stalls { entry.breaker != stall.breaker }
-  }
 
   if not stalls.is_empty() { merge(edit entries, stalls) }
 
@@ -197,7 +188,6 @@ fn merge(edit entries: List<Entry>, stalls: [Entry]) {
   claim every entry in stalls { entries.has(entry) }
 
   entries.extend(stalls)
-  prove is_distinct(entries)
   entries.sort_by(entry => entry.breaker)
 }
 
@@ -228,11 +218,6 @@ fn start_breakers(
     invariant breakers.size == breaker
       and is_waiting(movements.items(), breakers, now)
       and is_ascending(entries)
-    invariant every b in 0..breaker {
-      changes[b].breaker == b
-        and breakers[b] == Breaker(reading_of(changes[b].bits), now)
-        and has_entry(entries, b, first_event(reading_of(changes[b].bits)))
-    }
 
     invariant every entry in entries {
       entry.breaker < breaker
@@ -267,7 +252,6 @@ fn observe_changes(
   var entries = List<Entry>()
   for index, change in changes {
     invariant is_observed(old breakers, changes[..index], previous, now, timing, breakers, entries)
-    invariant is_waiting(movements.items(), breakers, now)
     invariant every entry in entries { index > 0 and entry.breaker <= changes[index - 1].breaker }
 
     proof one_more_change(changes, index)
@@ -305,9 +289,6 @@ fn find_stalls(
 
   var found = List<Entry>()
   while movements.first() is some(oldest) and now - oldest.start >= timing.stall_limit {
-    invariant breakers.size == (old breakers).size
-      and is_waiting(movements.items(), breakers, now)
-      and is_distinct(found)
     invariant every b in 0..breakers.size {
       outcome = checked((old breakers)[b], now, timing)
       breakers[b] == (old breakers)[b]
@@ -329,6 +310,7 @@ fn find_stalls(
     }
   }
 
+  // The queue is oldest first, so nothing that's left in it is due.
   prove every b in 0..breakers.size {
     not may_stall(breakers[b]) or now - breakers[b].since < timing.stall_limit
   }

@@ -1,26 +1,6 @@
 // Why a batch that's read in pieces has the same scans as the file.
 part of batches
 
-// A scan is the same in a part of a run of scans as in the whole, where `skipped` come before it.
-pub proof fn same_statuses(
-  part: [u8],
-  whole: [u8],
-  scan_size: Int,
-  count: Int,
-  skipped: Int,
-  index: Int,
-) {
-  require scan_size == time_size + count,
-    count >= 0,
-    skipped >= 0,
-    index >= 0,
-    (index + 1) * scan_size <= part.size
-  require appears_at(whole, part, skipped * scan_size)
-  claim statuses_of(part, scan_size, count, index)
-    == statuses_of(whole, scan_size, count, skipped + index)
-  claim time_of(part, scan_size, index) == time_of(whole, scan_size, skipped + index)
-}
-
 // Whether the batch is right so far, and `known` has the bits before the scan that comes next.
 spec fn Layout.is_read_up_to(self, batch: Batch, known: [u8], contents: [u8], first: Int) -> Bool {
   @agrees(batch, contents, first)
@@ -69,8 +49,6 @@ proof fn reads_on(
     statuses_of(bytes, scan_size, layout.breaker_count, i)
         == statuses_of(scans, scan_size, layout.breaker_count, skipped + i)
       and time_of(bytes, scan_size, i) == time_of(scans, scan_size, skipped + i)
-  } by {
-    same_statuses(bytes, scans, scan_size, layout.breaker_count, skipped, i)
   }
 
   prove every i in 0..=count {

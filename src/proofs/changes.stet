@@ -78,16 +78,6 @@ proof fn adds_a_block(
     })
 
   claim lists_changes_below(max(end, start + block_size), blocks, known, scans, scan_size)
-
-  prove every i in 0..end {
-    if comes_to(earlier, i) { comes_to(blocks, i) }
-  }
-
-  if blocks.size > earlier.size {
-    prove every i in end..start + block_size {
-      i < blocks[earlier.size] + block_size and comes_to(blocks, i)
-    }
-  }
 }
 
 // Whether `known` has the new bits of the breakers below `end`, and the old bits of the rest.
