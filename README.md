@@ -55,22 +55,51 @@ In a status byte, 0x01 is open, 0x02 closed, 0x04 moving and 0x08 unreliable. Th
 ignored. A reading is trustworthy if exactly one of the first three is set, and unreliable isn't.
 
 ## What's proved
+Each stage is proved by itself, for the calls that return. The last two lists say where the proofs stop.
+
+**Finding the changes** (src/changes.stet, src/batches.stet, src/playback.stet)
+- The SIMD comparison finds exactly the breakers whose relevant bits differ from the scan before, each
+  once. **Replaying what it finds gives exactly every scan's relevant bits.**
+- The parts that a file is divided into cover each scan once, in order. If the input doesn't change during
+  the run, each scan that's read gets its own time and its changes from the scan before it, wherever the
+  parts and the reads begin. That goes for a pipe too.
+- The scans of each part reach the command once each, in order, and never with a time that goes back. A pipe
+  that stops inside a scan is a failure.
+
+**Working out the events** (src/breaker.stet, src/timeline.stet)
 - **An unreliable reading never counts as a breaker operating,** and nor does a contradictory one, or the
   reading after either. A breaker opens or closes exactly when a trustworthy reading finds it in the other
   position, with only trustworthy readings between. A closing is automatic exactly when it's within the
   window of such an opening, again with only trustworthy readings between.
-- A reading that can't be trusted leaves a breaker's last trustworthy state, and its time, alone.
-- A breaker that's asked says it has stalled exactly when it has been moving for the limit, and only once
+- Every change to an unreliable or a contradictory reading is an event.
+- After any history, a breaker's last trustworthy state and its time are those of its latest trustworthy
+  reading. When it's trustworthy again, the event has its new state, and that earlier state and time.
+- A stall is reported in the first scan in which the breaker has been moving for the limit, and only once
   for each movement.
-- **The lines for a scan with several events come straight after a heading that says "order unknown".**
-- **Replaying a scan's changes gives exactly its relevant bits,** for changes that are found a byte at
-  a time.
+- Each breaker gets its own readings. A scan's events are just those that visiting every breaker in that
+  scan would find, each once.
+
+**Printing them** (src/report.stet, src/change_list.stet)
+- **In the report, the text for a scan with several events starts with that scan's heading, which says
+  "order unknown".** There's no second heading, and each event gets a line that starts with its breaker's name.
+- **`changes` prints a scan's heading, with "order unknown" if it has several changes,** then a line for
+  each change, and nothing else.
+- The line for a breaker that's trustworthy again has the event's state and, if that's new, the earlier
+  state and time. At the end, each breaker's last trustworthy state stands beside its name, with the time
+  that it was last seen if it can't be trusted now.
+
+## What's checked as it runs
+A failure of one of these would be a bug, and stops the program.
+- The cores hand in a file's parts in order, and all of them.
+- The timeline gets its scans in the order of their times, and the first lists the breakers in order.
 
 ## What's only tested
-- That the SIMD comparison finds the same changes as the one that goes a byte at a time.
-- That dividing a file among the cores changes no answer. Both commands are compared with a plain
-  version, in src/plain.tests, on generated recordings that are divided in many ways.
-- The first three proofs are about one breaker. That each gets its own readings, is asked about a stall in
-  time, and has its events put under the right scan is tested against a separate model.
-- Putting the report together, its other words, its times and its totals, the two file formats, the round
-  trip through `changes` and `replay`, and what happens to damaged input.
+Both commands are compared with a plain version, in src/plain.tests, on generated recordings that are
+divided in many ways. The timeline is also compared with a separate model.
+- Joining the stages: the options, the names, giving each core the right file and part, and writing out the
+  last of the text.
+- Counting a file's scans from its size, and so noticing that a file stops inside one. The messages,
+  INCOMPLETE and the exit codes for damaged input, and a file that shrinks or grows.
+- The words for the other events and for a change's bits, the rest of a state's line, and the totals. That a
+  time is written just as the library writes it.
+- The `replay` command, which reads a list and writes a file, and so the round trip through text.
