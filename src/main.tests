@@ -196,3 +196,12 @@ test "any recording gets the plain version's answers" (seed: u64) with scenarios
   breaker_count = 1 + rng.below([4, 300][rng.below(2)])
   expect_plain_answers(any_recording(edit rng, breaker_count, rng.below(30)))
 }
+
+test "the list of a recording that's cut short isn't replayed as a whole one" with scenarios {
+  with_tool(() => {
+    listed = run_command("changes -", input: two_breakers()[..two_breakers().size - 1])
+    expect run_command("replay - -o out", input: listed.stdout)
+      == refusal("line 5: this list is incomplete. To replay the scans above, remove this line")
+    expect read_file_bytes("out") is none
+  })
+}

@@ -105,3 +105,15 @@ test "whatever the order of the cores, and whichever call fails, no scan is skip
     expect printed == expected
   })
 }
+
+test "a report of a file that's cut during the run says so, and still gives the last states" {
+  whole = flapping([0, 20, 40])
+  Fs.files["scans"] = whole
+  var input = recording.open("scans")
+  names = recording.read_names(edit input.reader)
+  Fs.files["scans"] = whole[..whole.size - 1]
+  expect print_scans(input, 1, Report(names, timing)) fails Unreadable { .. }
+  expect take_printed().contains(
+    "INCOMPLETE: scan 3 couldn't be read. This report stops at scan 2.\n\nLAST TRUSTWORTHY STATES"
+  )
+}
