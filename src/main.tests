@@ -65,7 +65,10 @@ test "the scans before any damage are listed, and then it's reported" with scena
 
   with_tool(() => {
     expect run_command("changes -", input: scan_file(["A"], [(0, [2]), (ms, bytes)]))
-      == CommandResult { ..refusal(message), stdout: first }
+      == CommandResult {
+        ..refusal(message),
+        stdout: "{first}INCOMPLETE: {message}. This list stops at scan 1.\n",
+      }
   })
 }
 
@@ -203,5 +206,16 @@ test "the list of a recording that's cut short isn't replayed as a whole one" wi
     expect run_command("replay - -o out", input: listed.stdout)
       == refusal("line 5: this list is incomplete. To replay the scans above, remove this line")
     expect read_file_bytes("out") is none
+  })
+}
+
+test "a recording's list can be replayed just if the recording is whole" (seed: u64)
+    with scenarios {
+  var rng = random.new(seed)
+  file = any_recording(edit rng, 1 + rng.below(4), rng.below(30))
+  with_tool(() => {
+    listed = run_command("changes -", input: file)
+    expect run_command("replay - -o out", input: listed.stdout).exit_code == listed.exit_code
+    expect (read_file_bytes("out") is none) == (plain.changes_of(file).damage is not none)
   })
 }

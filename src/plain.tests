@@ -87,6 +87,10 @@ pub fn changes_of(file: [u8]) -> Printed {
     }
   }
 
+  if contents.damage is some(message) and contents.scans.last() is some(last) {
+    text.add("INCOMPLETE: {message}. This list stops at scan {last.number}.\n")
+  }
+
   Printed { text, damage: contents.damage }
 }
 

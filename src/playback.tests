@@ -19,17 +19,20 @@ fn take_printed() -> Text {
   text
 }
 
+// Reads standard input if there's no path.
+fn run_command(path: Path?, is_report: Bool, sizes: Sizes) {
+  var input = recording.open(path)
+  names = recording.read_names(edit input.reader)
+  if is_report {
+    print_scans(input, names.count(), Report(names, timing), sizes)
+  } else {
+    print_scans(input, names.count(), Lister(names), sizes)
+  }
+}
+
 fn run_on(file: [u8], is_report: Bool, sizes: Sizes) -> Printed {
   Fs.files["scans"] = file
-  {
-    var input = recording.open("scans")
-    names = recording.read_names(edit input.reader)
-    if is_report {
-      print_scans(input, names.count(), Report(names, timing), sizes)
-    } else {
-      print_scans(input, names.count(), Lister(names), sizes)
-    }
-  } catch Damage(damage) {
+  run_command("scans", is_report, sizes) catch Damage(damage) {
     return Printed { text: take_printed(), damage: damage.message }
   }
 
@@ -62,6 +65,17 @@ fn flapping(times: [Int]) -> List<u8> {
   scan_file(["A"], List.filled_by(times.size, i => (times[i], List.filled(1, u8(1 + i % 2)))))
 }
 
+const header_size = 12
+const scan_size = time_size + 1
+
+// What's printed if only `count` scans of one breaker can be read. It's what a recording that's cut
+// short there gets, but for the reason.
+fn stopped_after(count: Size, file: [u8], is_report: Bool) -> Text {
+  cut = (file + [0])[..header_size + count * scan_size + 1]
+  printed = if is_report { plain.report_of(cut, timing) } else { plain.changes_of(cut) }
+  printed.text.replace("is cut short", "couldn't be read")
+}
+
 test "a time that goes back is damage at any place in a batch, and nothing later is printed" {
   var times = List.filled_by(10, i => 20 * i)
   place = each(1..10)
@@ -73,7 +87,6 @@ test "a time that goes back is damage at any place in a batch, and nothing later
 
 test "a file that shrinks is printed as far as it goes, and one that grows as far as it went" {
   whole = flapping(List.filled_by(10, i => 20 * i))
-  header_size = 12
   new_size = each(header_size..whole.size + 10)
   Fs.files["scans"] = whole
   var input = recording.open("scans")
@@ -88,22 +101,59 @@ test "a file that shrinks is printed as far as it goes, and one that grows as fa
   }
 
   // The first scan was read along with the names, before the file changed.
-  seen = new_size.clamp(header_size + time_size + 1, whole.size)
-  expect take_printed() == plain.changes_of(whole[..seen]).text
+  seen = max((new_size - header_size) / scan_size, 1)
+  expect take_printed()
+    == if seen < 10 { stopped_after(seen, whole, false) } else { plain.changes_of(whole).text }
 }
 
-test "whatever the order of the cores, and whichever call fails, no scan is skipped or moved" {
+test "whichever call fails, no scan is skipped or moved, and output that stops early says so" {
   file = flapping(List.filled_by(14, i => 20 * i))
-  expected = plain.changes_of(file)
+  is_report = each(false, true)
+  expected = if is_report { plain.report_of(file, timing) } else { plain.changes_of(file) }
+  endings = List.filled_by(15, count => stopped_after(count, file, is_report))
   simulate(() => {
-    printed = run_on(file, false, small_batches) catch failure {
-      expect failure is Unreadable(_) | io.Error { path: "standard output", .. }
-      expect expected.text.starts_with(take_printed())
+    printed = run_on(file, is_report, small_batches) catch failure {
+      text = take_printed()
+      if failure is Unreadable(_) {
+        expect endings.has(text)
+      } else {
+        expect failure is io.Error { path: "standard output", .. }
+        expect expected.text.starts_with(text) or endings.any(ending => ending.starts_with(text))
+      }
+
       return
     }
 
     expect printed == expected
   })
+}
+
+// Standard input that fails where a pipe would end.
+type FailingStdin { input: List<u8> }
+
+FailingStdin is Stdin {
+  fn read_into(edit self, edit into: [u8]) -> Stdin.read_into {
+    if @input.is_empty() { return :failed(:other) }
+    size = min(into.size, @input.size)
+    into[..size].copy_from(@input[..size])
+    @input.remove_range(0, size)
+    :ok(size)
+  }
+
+  fn read(self, _max_bytes: Int) -> Stdin.read { panic("a Reader calls read_into") }
+  fn open_file(self) -> Stdin.open_file { :stream }
+  fn stat_file(self) -> Stdin.stat_file { :stream }
+}
+
+test "wherever a pipe fails, the scans before that are printed, and the output says so" {
+  file = flapping([0, 20, 40])
+  size = each(header_size..=file.size)
+  is_report = each(false, true)
+  with Stdin = FailingStdin { input: file[..size] } {
+    expect run_command(none, is_report, Sizes {}) fails Unreadable { .. }
+  }
+
+  expect take_printed() == stopped_after((size - header_size) / scan_size, file, is_report)
 }
 
 test "a report of a file that's cut during the run says so, and still gives the last states" {
