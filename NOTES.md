@@ -18,7 +18,8 @@ SPEC.md is a brief, so these were decided here. Each is worth a look by the owne
 4. No opening, reclosure, stall or communication loss that the scans show is left out, and the bits
    that don't matter never add one.
 5. A breaker's last trustworthy state is what its latest trustworthy reading said, at that time.
-6. A recording that stops inside a scan, or whose times go back, is never passed off as a whole one.
+6. A recording that stops inside a scan, whose times go back, or that can't be read to its end is never
+   passed off as a whole one, and nor is its list of changes.
 
 ## Other rules
 - The events of one scan are listed in the order of the file's names, which says nothing about time.

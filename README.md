@@ -29,7 +29,8 @@ The report begins like this, and [examples/storm.report](examples/storm.report) 
 
 An input may be `-`, for standard input. The exit code is 1 for damaged input, 2 for a wrong command
 line or input that can't be read, and 3 for output that can't be written. If a recording is damaged
-partway, the scans before that are still reported, and the report says INCOMPLETE.
+partway, or a read fails, the scans before that are still printed, and the report or the list says
+INCOMPLETE. `replay` refuses such a list until you remove that line.
 
 ## Speed
 Every core reads its own part of a file, and compares it 64 bytes at a time. The scans aren't kept.

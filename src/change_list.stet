@@ -22,6 +22,9 @@ table Flag   | bit: u8 {
 const no_flags = "blank"
 const order_note = " (order unknown)"
 
+// Starts the last line of a list that stops before its recording does.
+const incomplete = "INCOMPLETE"
+
 fn bits_text(bits: Bits) -> Text {
   if bits == 0 { return no_flags }
   Flag.all.filter(flag => (bits & flag.bit) != 0).map(flag => flag.name).join("+")
@@ -45,7 +48,7 @@ spec fn lines(names: Names, changes: [Change]) -> [u8] {
 }
 
 // Prints the list, a scan at a time.
-pub type Lister { names: Names, stamper: Stamper = Stamper() }
+pub type Lister { names: Names, stamper: Stamper = Stamper(), scan_count: Int = 0 }
 
 pub fn Lister.new(take names: Names) -> Lister { Lister { names } }
 
@@ -60,6 +63,7 @@ pub Lister is Printer {
       out.so_far() == (old out).so_far() + heading(scan) + lines(@names, scan.changes)
     }
 
+    @scan_count = scan.number
     stamp = @stamper.stamp(scan.time)
     out.text.add("scan {stamp.text()}")
     if scan.changes.size > 1 { out.text.add(order_note) }
@@ -78,7 +82,10 @@ pub Lister is Printer {
     out.flush_if_full()
   }
 
-  fn finish(edit self, _damage: Damage?, edit _out: Output) {}
+  fn finish(edit self, damage: Damage?, edit out: Output) {
+    found = damage else return
+    out.text.add("{incomplete}: {found.message}. This list stops at scan {@scan_count}.\n")
+  }
 }
 
 // The text is taken, and not edited in place, so that its size can stay in a register.
@@ -116,6 +123,10 @@ pub fn Replayer.add_line(edit self, line: [u8]) -> List<u8> {
   @line_number += 1
   if line.starts_with("#") or line.trim().is_empty() { return [] }
   if line.strip_prefix("scan ") is some(rest) { return @start_scan(rest.trim()) }
+  if line.starts_with(incomplete) {
+    fail @damage("this list is incomplete. To replay the scans above, remove this line")
+  }
+
   if not line[0].is_space() { fail @damage("expected a scan, or an indented change") }
   @add_change(line.words().list())
   []

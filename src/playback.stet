@@ -15,7 +15,8 @@ pub trait Printer {
   add(edit self, scan: Scan, edit out: Output) fails io.Error
     proved require is_in_order(scan.changes)
 
-  // Follows the last scan. `damage` is what stopped the scans early, if anything did.
+  // Follows the last scan, if there was one. `damage` is what stopped the scans early, if anything
+  // did, and the output has to say so.
   finish(edit self, damage: Damage?, edit out: Output) fails io.Error
 }
 
@@ -67,9 +68,15 @@ fn Player.play(edit self, batch: Batch) {
 // A recorder may well fail in a disturbance, so the scans before any damage still get their ending.
 fn Player.stop(edit self, message: Str) -> Damage {
   damage = Damage { message }
-  @printer.finish(damage, edit @out)
+  if @scan_count > 0 { @printer.finish(damage, edit @out) }
   @out.flush()
   damage
+}
+
+// So do the scans before a read that fails.
+fn Player.stop_reading(edit self, error: io.Error) -> Unreadable {
+  _ = @stop("scan {@scan_count + 1} couldn't be read")
+  Unreadable { error }
 }
 
 // `spare_bytes` is what followed the last whole scan.
@@ -82,8 +89,8 @@ fn Player.finish(edit self, spare_bytes: Int) {
   @out.flush()
 }
 
-// Prints the scans that follow the names. Those before any damage are printed before the call
-// fails.
+// Prints the scans that follow the names. Those before any damage, or before a read that fails,
+// are printed before the call fails.
 pub fn print_scans<P: Printer + Owned>(
   take input: Input,
   breaker_count: Size,
@@ -208,11 +215,7 @@ fn Player.play_span(
 // Returns the part of the attempt's span that's still to be read.
 fn Player.play_attempt(edit self, attempt: Attempt) -> Span? {
   @play(attempt.batch)
-  if attempt.error is some(error) {
-    @out.flush()
-    fail Unreadable { error }
-  }
-
+  if attempt.error is some(error) { fail @stop_reading(error) }
   if @scan_count < attempt.span.end {
     Span { first: @scan_count, end: attempt.span.end }
   } else {
@@ -244,7 +247,7 @@ fn Player.play_stream(edit self, edit input: io.Reader, edit known: [u8], _layou
   }
 
   scan_size = time_size + known.size
-  while recording.fill(edit input, scan_size) >= scan_size {
+  loop {
     invariant input.name == (old input).name and input.end == (old input).end
     invariant every contents: List<u8> {
       if io.holds(input.name, contents)
@@ -253,6 +256,8 @@ fn Player.play_stream(edit self, edit input: io.Reader, edit known: [u8], _layou
       }
     }
 
+    size = recording.fill(edit input, scan_size) catch failure { fail @stop_reading(failure.error) }
+    if size < scan_size { break }
     var batch = Batch()
     spec empty = batch
     spec was_known = known
