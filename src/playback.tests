@@ -167,3 +167,15 @@ test "a report of a file that's cut during the run says so, and still gives the 
     "INCOMPLETE: scan 3 couldn't be read. This report stops at scan 2.\n\nLAST TRUSTWORTHY STATES"
   )
 }
+
+test "a file that's written over during the run isn't reported as one recording" {
+  Fs.files["scans"] = scan_file(["A"], [(0, [2]), (20, [2]), (40, [2])])
+  var input = recording.open("scans")
+  names = recording.read_names(edit input.reader)
+
+  // The recorder starts again in the same file, with the breaker open.
+  Fs.files["scans"] = scan_file(["A"], [(1000, [1]), (1020, [1]), (1040, [1])])
+  expect print_scans(input, 1, Report(names, timing)) fails Unreadable {
+    error: io.Error { reason: :changed, .. },
+  }
+}
