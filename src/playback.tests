@@ -179,3 +179,48 @@ test "a file that's written over during the run isn't reported as one recording"
     error: io.Error { reason: :changed, .. },
   }
 }
+
+// Lists the scans, and writes over the file once it has listed `count` of them.
+type Overwriter { lister: Lister, count: Int, contents: List<u8> }
+
+Overwriter is Printer {
+  fn prefetch(self, _coming: [Change]) {}
+
+  fn add(edit self, scan: Scan, edit out: Output) {
+    @lister.add(scan, edit out)
+    if scan.number == @count {
+      file = io.open_to_write("scans")
+      file.resize(0)
+      file.write_at(0, @contents)
+    }
+  }
+
+  fn finish(edit self, damage: Damage?, edit out: Output) { @lister.finish(damage, edit out) }
+}
+
+test "whenever another recording is written over a file, only the first one is printed" (
+  seed: u64,
+) {
+  var rng = random.new(seed)
+  scan_count = 1 + rng.below(40)
+  file = flapping(List.filled_by(scan_count, i => 20 * i))
+  start = [-5, 1, 1000][rng.below(3)]
+  other = if rng.below(2) == 0 {
+    flapping(List.filled_by(rng.below(60), i => start + 20 * i))
+  } else {
+    any_recording(edit rng, 1 + rng.below(4), rng.below(60))
+  }
+
+  Fs.files["scans"] = file
+  var input = recording.open("scans")
+  names = recording.read_names(edit input.reader)
+  count = 1 + rng.below(scan_count)
+  overwriter = Overwriter { lister: Lister(names), count, contents: other }
+  print_scans(input, 1, overwriter, any_sizes(edit rng, 1)) catch Unreadable(_) {
+    endings = List.filled_by(scan_count - count, more => stopped_after(count + more, file, false))
+    expect endings.has(take_printed())
+    return
+  }
+
+  expect take_printed() == plain.changes_of(file).text
+}
