@@ -36,6 +36,9 @@ SPEC.md is a brief, so these were decided here. Each is worth a look by the owne
   before it is damage, and nothing after it is read.
 - A file of scans has no checksum or count. So a changed status byte is believed, and a file that's cut
   exactly between two scans is a shorter recording.
+- A file that grows during a run is read as far as it went at the start. If it shrinks, or another
+  recording is written over it, that's a read that fails. Another recording is known by the time of its
+  first scan, so an edit that keeps that time isn't noticed.
 - In a list of changes, empty lines and lines that start with `#` are skipped. Times have exactly three
   decimals and a Z, and `blank` stands for no bits. A breaker can't be in one scan twice.
 - `replay` writes the upper four bits as zeros. It replaces its output only if the whole list is valid,

@@ -220,5 +220,12 @@ fn Batch.read(edit self, file: io.File, layout: Layout, span: Span, sizes: Sizes
   }
 }
 
+// Fails if the file's first scan no longer has this time. A file is written over from its start, so
+// if this succeeds, whatever was read before it came from the same recording.
+pub fn check_start(file: io.File, layout: Layout, first_time: Moment) {
+  bytes = file.read_exact(layout.start, time_size) else fail shrunk(file)
+  if bytes.load_le64(0) != first_time.ms() { fail file.error(:changed) }
+}
+
 // This is what an io.Reader says of a file that has become shorter since it was opened.
 fn shrunk(file: io.File) -> io.Error { file.error(:busy) }

@@ -24,6 +24,7 @@ type Player<P: Printer> {
   printer: P,
   out: Output = Output(),
   scan_count: Int = 0,
+  first_time: Moment = Moment.epoch(),
   latest: Moment = Moment.epoch(),
 }
 
@@ -163,6 +164,7 @@ fn Player.play_first(edit self, edit input: io.Reader, edit known: [u8]) {
   }
 
   @play(batch)
+  @first_time = @latest
   @out.flush()
   input.skip(scan_size)
 }
@@ -209,11 +211,14 @@ fn Player.play_span(
   }
 
   var attempt = first_attempt
-  while @play_attempt(attempt) is some(rest) { attempt = batches.read(file, layout, rest, sizes) }
+  while @play_attempt(attempt, file, layout) is some(rest) {
+    attempt = batches.read(file, layout, rest, sizes)
+  }
 }
 
 // Returns the part of the attempt's span that's still to be read.
-fn Player.play_attempt(edit self, attempt: Attempt) -> Span? {
+fn Player.play_attempt(edit self, attempt: Attempt, file: io.File, layout: Layout) -> Span? {
+  batches.check_start(file, layout, @first_time) catch error { fail @stop_reading(error) }
   @play(attempt.batch)
   if attempt.error is some(error) { fail @stop_reading(error) }
   if @scan_count < attempt.span.end {

@@ -50,8 +50,18 @@ STET_CORES=1 "$PROGRAM" report scans | cmp report -
 { "$PROGRAM" changes scans || echo $? > code; } | head -c 400000 > /dev/null
 [ "$(cat code)" = 141 ]
 
-# A time that goes back in the middle of the file ends the report there, as it does for a pipe.
+# The file gets another start while the output is waiting to be read, as it would in a pager.
 size=$(wc -c < scans)
+cp scans reused
+{ "$PROGRAM" changes reused 2> err || echo $? > code; } | {
+  read -r _
+  printf '\1\1' | dd of=reused bs=1 seek=$((size - 10000 * 20011)) conv=notrunc 2> /dev/null
+  tail -n 1 > last
+}
+[ "$(cat code)" = 2 ]
+grep -qx "INCOMPLETE: scan 2 couldn't be read. This list stops at scan 1." last
+
+# A time that goes back in the middle of the file ends the report there, as it does for a pipe.
 printf '\0\0\0\0\0\0\0\0' | dd of=scans bs=1 seek=$((size - 4000 * 20011)) conv=notrunc 2> /dev/null
 code=0
 "$PROGRAM" report scans > report 2> err || code=$?
