@@ -219,3 +219,11 @@ test "a recording's list can be replayed just if the recording is whole" (seed: 
     expect (read_file_bytes("out") is none) == (plain.changes_of(file).damage is not none)
   })
 }
+
+test "a list that's cut inside \"open+unreliable\" doesn't open the breaker" with scenarios {
+  list = "scan 2027-01-07T09:00:00.000Z\n  A closed\nscan 2027-01-07T09:00:00.020Z\n  A open"
+  with_tool(() => {
+    expect run_command("replay - -o out", input: list)
+      == refusal("line 4: this line has no newline, so the list may have been cut short")
+  })
+}
