@@ -227,3 +227,20 @@ test "a list that's cut inside \"open+unreliable\" doesn't open the breaker" wit
       == refusal("line 4: this line has no newline, so the list may have been cut short")
   })
 }
+
+test "wherever a list is cut, replay gives no breaker bits that it didn't have" with scenarios {
+  names = List.filled_by(16, i => "{i}")
+  all_bits = List.filled_by(16, i => u8(i))
+  list = plain.changes_of(scan_file(names, [(0, all_bits)])).text
+  size = each(0..=list.size)
+  with_tool(() => {
+    code = run_command("replay - -o out", input: list[..size]).exit_code
+    count = list[..size].count("\n") - 1
+    if count > 0 and list[..size].ends_with("\n") {
+      expect code == 0
+      expect read_file_bytes("out") == scan_file(names[..count], [(0, copy all_bits[..count])])
+    } else {
+      expect code == 1 and read_file_bytes("out") is none
+    }
+  })
+}
