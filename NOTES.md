@@ -40,6 +40,7 @@ SPEC.md is a brief, so these were decided here. Each is worth a look by the owne
   recording is written over it, that's a read that fails. Another recording is known by the time of its
   first scan, so an edit that keeps that time isn't noticed.
 - In a list of changes, empty lines and lines that start with `#` are skipped. Times have exactly three
-  decimals and a Z, and `blank` stands for no bits. A breaker can't be in one scan twice.
+  decimals and a Z, and `blank` stands for no bits. A breaker can't be in one scan twice. The last line
+  needs its newline, since a list without one may have been cut inside a word.
 - `replay` writes the upper four bits as zeros. It replaces its output only if the whole list is valid,
   and never replaces the list that it was given by name.

@@ -132,6 +132,13 @@ pub fn Replayer.add_line(edit self, line: [u8]) -> List<u8> {
   []
 }
 
+// For a last line that has no LF. It can't be believed, since "open" may be all that's left of
+// "open+unreliable".
+pub fn Replayer.unended_line(edit self) -> Damage {
+  @line_number += 1
+  @damage("this line has no newline, so the list may have been cut short")
+}
+
 // Returns the rest of the file.
 pub fn Replayer.finish(edit self) -> List<u8> {
   if @scan_count == 0 { fail Damage { message: "there are no scans" } }

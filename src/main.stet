@@ -46,10 +46,10 @@ fn save_replay(list: cli.FileOrDash, out: Path) {
   var replayer = change_list.Replayer()
   if list.path() is some(path) and io.is_same_file(path, out) { fail WouldOverwrite {} }
   io.save_or_print(out, add => {
-    loop {
-      next = input.read_line() catch error { fail Unreadable { error } }
-      line = next else break
-      add(replayer.add_line(line))
+    while recording.buffer_line(edit input) is some(size) {
+      if size == input.buffered().size { fail replayer.unended_line() }
+      line = input.read_line() catch error { fail Unreadable { error } }
+      add(replayer.add_line(line else panic("a line is in the buffer")))
     }
 
     add(replayer.finish())

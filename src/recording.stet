@@ -83,7 +83,7 @@ pub fn read_names(edit input: io.Reader) -> Names {
 
 // Reads until the next line is in the buffer, and returns its size, or none at the end of the
 // input. The last line needn't have an LF.
-fn buffer_line(edit input: io.Reader) -> Size? {
+pub fn buffer_line(edit input: io.Reader) -> Size? {
   var searched: Size = 0
   while fill(edit input, searched + 1) > searched {
     if input.buffered()[searched..].find('\n') is some(at) { return searched + at }
