@@ -244,3 +244,13 @@ test "wherever a list is cut, replay gives no breaker bits that it didn't have" 
     }
   })
 }
+
+test "a replay that's refused doesn't send a whole recording down a pipe" with scenarios {
+  list = "scan 2027-01-07T09:00:00.000Z\n  A closed\nscan 2027-01-07T09:00:00.020Z\n  A ajar\n"
+  with_tool(() => {
+    process = start_command("replay - -o /dev/stdout", piped_input: list)
+    expect process.wait_for_exit(1m) == 1
+    expect run_command("report -", input: process.stdout_bytes()).stderr
+      == "breakers: scan 2 is cut short\n"
+  })
+}
