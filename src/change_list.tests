@@ -1,4 +1,6 @@
-import ./helpers { scan_file }
+import random
+import ./helpers { any_recording, scan_file }
+import ./plain
 
 fn replayed(list: [u8]) -> List<u8> {
   var replayer = Replayer(), file = List<u8>()
@@ -40,4 +42,13 @@ test "a damaged list never panics" (position: u16, new_byte: u8?) {
   index = Int(position) % list.size
   if new_byte is some(byte) { list[index] = byte } else { list.truncate(index) }
   _ = replayed(list) catch Damage(_) { return }
+}
+
+test "whichever line a replay stops at, what it has written isn't a whole recording" (seed: u64) {
+  var rng = random.new(seed), replayer = Replayer(), file = List<u8>()
+  list = plain.changes_of(any_recording(edit rng, 1 + rng.below(4), rng.below(10))).text
+  for line in list.lines() {
+    file.append(replayer.add_line(line) catch _ { break })
+    expect plain.changes_of(file).damage is not none
+  }
 }
