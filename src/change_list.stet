@@ -118,7 +118,8 @@ pub type Replayer {
 
 pub fn Replayer.new() -> Replayer { Replayer {} }
 
-// Returns the bytes of the file that this line completes, which are usually none.
+// Returns the bytes of the file that this line completes, which are usually none. They end with a
+// scan's time and not with its statuses, so a file that stops there is seen to be cut short.
 pub fn Replayer.add_line(edit self, line: [u8]) -> List<u8> {
   @line_number += 1
   if line.starts_with("#") or line.trim().is_empty() { return [] }
@@ -154,7 +155,8 @@ fn Replayer.start_scan(edit self, text: [u8]) -> List<u8> {
     else fail @damage("expected a time like 2027-01-07T09:00:00.000Z, from 1970 on")
 
   if next_time < @time { fail @damage("this scan is older than the one before it") }
-  finished: List<u8> = if @scan_count > 0 { @end_scan() } else { [] }
+  var finished = List<u8>()
+  if @scan_count > 0 { finished = @end_scan() + recording.time_bytes(next_time) }
   @scan_count += 1
   @time = next_time
   finished
@@ -179,12 +181,12 @@ fn Replayer.end_scan(edit self) -> List<u8> {
   if @scan_count == 1 {
     if @places.is_empty() { fail Damage { message: "there are no breakers" } }
     @known = changes.before_first_scan(@places.size)
-    bytes = recording.header_bytes(@places.keys())
+    bytes = recording.header_bytes(@places.keys()) + recording.time_bytes(@time)
   }
 
   changes.replay(edit @known, @pending.map((breaker, bits) => Change { breaker, bits }))
   @pending = Map()
-  bytes + recording.scan_bytes(@time, @known)
+  bytes + @known
 }
 
 expect bits_text(0) == "blank"

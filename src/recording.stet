@@ -95,6 +95,4 @@ pub fn buffer_line(edit input: io.Reader) -> Size? {
 
 pub fn header_bytes(names: [Text]) -> List<u8> { concat([signature, names.join("\n"), "\n\n"]) }
 
-pub fn scan_bytes(time: Moment, statuses: [u8]) -> List<u8> {
-  concat([u64(time.ms()).le_bytes(), statuses])
-}
+pub fn time_bytes(time: Moment) -> [u8; 8] { u64(time.ms()).le_bytes() }
