@@ -29,6 +29,20 @@ expect_text err 'no such file or folder'
 expect_exit 3 "$PROGRAM" replay expected -o missing/scans
 expect_text err "can't write the output"
 
+# A list is never replaced by its own replay, however it's given.
+cp expected list
+ln -s list link
+ln list other_name
+for output in list link other_name; do
+  for input in list - /dev/stdin; do
+    expect_exit 2 "$PROGRAM" replay $input -o $output < list
+    expect_text err '--out is the input'
+    cmp expected $output
+  done
+done
+
+expect_exit 0 "$PROGRAM" replay - -o in < list
+
 if [ -w /dev/full ]; then
   expect_exit 3 sh -c '"$PROGRAM" report in > /dev/full'
   expect_text err "can't write the output"
