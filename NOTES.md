@@ -43,5 +43,5 @@ SPEC.md is a brief, so these were decided here. Each is worth a look by the owne
   decimals and a Z, and `blank` stands for no bits. A breaker can't be in one scan twice. The last line
   needs its newline, since a list without one may have been cut inside a word.
 - `replay` writes the upper four bits as zeros. It replaces its output only if the whole list is valid,
-  and never replaces the list that it was given by name. A pipe can't be taken back, so there a list that's
-  refused leaves a recording that's cut short.
+  and never replaces a list that it was given by name or as `< list`. Output to a pipe can't be taken back,
+  so there a list that's refused leaves a recording that's cut short.

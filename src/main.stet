@@ -42,9 +42,13 @@ fn print_changes(take input: Input) {
 // A mistake in the list leaves `out` alone, since a part of a recording would look like a whole
 // one.
 fn save_replay(list: cli.FileOrDash, out: Path) {
-  var input = io.reader_or_stdin(list.path()) catch error { fail Unreadable { error } }
-  var replayer = change_list.Replayer()
-  if list.path() is some(path) and io.is_same_file(path, out) { fail WouldOverwrite {} }
+  Input { reader, file } = recording.open(list.path())
+  if file is some(opened) and io.stat(out) is some(existing) {
+    source = opened.stat() catch error { fail Unreadable { error } }
+    if source.is_same_file(existing) { fail WouldOverwrite {} }
+  }
+
+  var input = reader, replayer = change_list.Replayer()
   io.save_or_print(out, add => {
     while recording.buffer_line(edit input) is some(size) {
       if size == input.buffered().size { fail replayer.unended_line() }

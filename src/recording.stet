@@ -23,7 +23,7 @@ pub data Damage { message: Text }
 // The input couldn't be read. It's wrapped so that it isn't taken for a failure to write.
 pub data Unreadable { error: io.Error }
 
-// An open recording. `file` is what `reader` reads, unless that's a pipe on standard input.
+// An open recording or list. `file` is what `reader` reads, unless that's a pipe on standard input.
 pub data Input { reader: io.Reader, file: io.File? }
 
 // Opens standard input if there's no path.
