@@ -64,8 +64,8 @@ Each stage is proved by itself, for the calls that return. The last two lists sa
 - The parts that a file is divided into cover each scan once, in order. If the input doesn't change during
   the run, each scan that's read gets its own time and its changes from the scan before it, wherever the
   parts and the reads begin. That goes for a pipe too.
-- The scans of each part reach the command once each, in order, and never with a time that goes back. A pipe
-  that stops inside a scan is a failure.
+- The scans of each part are taken once each, in order, and never with a time that goes back. Handing them
+  on to the command is only tested. A pipe that stops inside a scan is a failure.
 
 **Working out the events** (src/breaker.stet, src/timeline.stet)
 - **An unreliable reading never counts as a breaker operating,** and nor does a contradictory one, or the
@@ -76,13 +76,13 @@ Each stage is proved by itself, for the calls that return. The last two lists sa
 - After any history, a breaker's last trustworthy state and its time are those of its latest trustworthy
   reading. When it's trustworthy again, the event has its new state, and that earlier state and time.
 - A stall is reported in the first scan in which the breaker has been moving for the limit, and only once
-  for each movement.
+  for each movement. After a reading that can't be trusted, a movement counts as a new one.
 - Each breaker gets its own readings. A scan's events are just those that visiting every breaker in that
   scan would find, each once.
 
 **Printing them** (src/report.stet, src/change_list.stet)
 - **In the report, the text for a scan with several events starts with that scan's heading, which says
-  "order unknown".** There's no second heading, and each event gets a line that starts with its breaker's name.
+  "order unknown".** Each event then gets a line that starts with its breaker's name.
 - **`changes` prints a scan's heading, with "order unknown" if it has several changes,** then a line for
   each change, and nothing else.
 - The line for a breaker that's trustworthy again has the event's state and, if that's new, the earlier
@@ -97,10 +97,13 @@ A failure of one of these would be a bug, and stops the program.
 ## What's only tested
 Both commands are compared with a plain version, in src/plain.tests, on generated recordings that are
 divided in many ways. The timeline is also compared with a separate model.
-- Joining the stages: the options, the names, giving each core the right file and part, and writing out the
-  last of the text.
+- Joining the stages: the options, the names, giving each core the right file and part, handing each scan to
+  the command, and writing out the last of the text.
+- That a sound recording is never refused.
 - Counting a file's scans from its size, and so noticing that a file stops inside one. The messages,
-  INCOMPLETE and the exit codes for damaged input, and a file that shrinks or grows.
-- The words for the other events and for a change's bits, the rest of a state's line, and the totals. That a
-  time is written just as the library writes it.
+  INCOMPLETE and the exit codes for damaged input, a read that fails, and a file that shrinks, grows or is
+  written over.
+- The words for the other events and for a change's bits, the rest of a state's line, and the totals. So it's
+  only tested that a loss isn't printed or counted as an opening, and that nothing else stands among a scan's
+  lines. That a time is written just as the library writes it.
 - The `replay` command, which reads a list and writes a file, and so the round trip through text.
