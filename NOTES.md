@@ -6,10 +6,21 @@ SPEC.md is a brief, so these were decided here. Each is worth a look by the owne
   program has its own, which README.md describes.
 - **What if a byte says none, or several, of open, closed and moving?** It's reported as
   contradictory, and trusted no more than an unreliable reading. That includes "closed and moving".
+  So a breaker that shows no bits on its way from closed to open isn't counted as opening, and one that
+  sticks at "closed and moving" isn't counted as stalled. If real breakers do that, both should mean moving.
 - **What makes a reclosure automatic, or a movement stalled?** The bits don't say, so time decides:
   closed again within 15 s of an opening, and still moving after 1 s. Both are options.
 - **Did a breaker operate if it was closed before a loss of communication, and is open after it?**
   The report says that its state changed unseen, and doesn't count an opening.
+- **Should a long gap between scans be flagged?** It isn't. A breaker that opened at some time in an hour's
+  gap, and closes a second after the gap, has "RECLOSED automatically, 1s after it opened". A stall that ends
+  within a gap is missed. Only the headings' times show the gap. It could instead be treated as a loss.
+- **Is a movement on both sides of a loss of communication one movement?** Here it's two, so a stuck breaker
+  can be counted as stalling twice, or never if its link drops every second.
+- **Should a recording and a list end with a count or a checksum?** Neither does. So a changed status byte is
+  believed, and a file that's cut exactly between two scans is a shorter recording. A list that's cut between
+  two lines, as when `changes` is killed, is replayed without the rest of its last scan's changes. An ending
+  would catch these, but recorders and lists that are written by hand would need one too.
 
 ## Rules that must always hold
 1. An unreliable reading never counts as a breaker operating.
@@ -34,8 +45,6 @@ SPEC.md is a brief, so these were decided here. Each is worth a look by the owne
 - A breaker that's unreliable, then contradictory, then unreliable again has lost communication twice.
 - Two scans may have the same time, and then the file gives their order. A scan that's older than the one
   before it is damage, and nothing after it is read.
-- A file of scans has no checksum or count. So a changed status byte is believed, and a file that's cut
-  exactly between two scans is a shorter recording.
 - A file that grows during a run is read as far as it went at the start. If it shrinks, or another
   recording is written over it, that's a read that fails. Another recording is known by the time of its
   first scan, so an edit that keeps that time isn't noticed.
