@@ -254,3 +254,45 @@ test "a replay that's refused doesn't send a whole recording down a pipe" with s
       == "breakers: scan 2 is cut short\n"
   })
 }
+
+// Replays a list of changes, and reports on the recording.
+fn report_on(list: Str, options: Str = "") -> CommandResult {
+  expect run_command("replay - -o scans", input: list) == CommandResult {}
+  run_command("report scans {options}")
+}
+
+const quiet = """
+  scan 2027-01-07T09:00:00.000Z
+    ALDER-1 closed
+  scan 2027-01-07T09:00:00.020Z
+  scan 2027-01-07T10:00:00.000Z
+  scan 2027-01-07T10:00:00.020Z
+  scan 2027-01-07T10:00:10.020Z
+  scan 2027-01-07T10:00:20.021Z
+
+  """
+
+test "an hour with no scans isn't reported as an hour in which nothing happened" with scenarios {
+  with_tool(() => {
+    expect report_on(quiet) == CommandResult {
+      stdout: """
+        TIMELINE
+        GAP: no scans for 3599.98s, between 2027-01-07T09:00:00.020Z and 2027-01-07T10:00:00.000Z
+        GAP: no scans for 10.001s, between 2027-01-07T10:00:10.020Z and 2027-01-07T10:00:20.021Z
+
+        LAST TRUSTWORTHY STATES, as of 2027-01-07T10:00:20.021Z
+          ALDER-1  closed since 2027-01-07T09:00:00.000Z
+
+        TOTALS, for 1 breaker in 6 scans
+          openings                0
+          automatic reclosures    0
+          other closings          0
+          stalled movements       0
+          communication losses    0
+          contradictory readings  0
+          gaps in the recording   2
+
+        """,
+    }
+  })
+}
