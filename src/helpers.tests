@@ -23,7 +23,9 @@ fn any_names(edit rng: random.Rng, count: Size) -> List<Text> {
   names
 }
 
-const pauses_ms = [0, 1, 20, 20, 20, 480, 1000, 15_000, 3_599_999, 86_400_000, 40_000_000_000]
+const pauses_ms = [
+  0, 1, 20, 20, 20, 480, 1000, 10_000, 10_001, 15_000, 3_599_999, 86_400_000, 40_000_000_000,
+]
 
 // A recording in which a few breakers are busy, and now and then many change at once. The upper
 // bits are noise. One in three is damaged, by a cut or a changed byte.

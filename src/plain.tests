@@ -141,7 +141,8 @@ fn state_text(breaker: Breaker, latest: Moment) -> Text {
   }
 }
 
-fn totals_text(events: [Event], breakers: Int, scans: Int) -> Text {
+fn totals_text(events: [Event], gaps: Int, breakers: Int, scans: Int) -> Text {
+  gaps_line = if gaps == 0 { "" } else { "  gaps in the recording   {gaps}\n" }
   """
 
     TOTALS, for {breakers.with_noun("breaker", "breakers")} in {scans.with_noun("scan", "scans")}
@@ -151,18 +152,25 @@ fn totals_text(events: [Event], breakers: Int, scans: Int) -> Text {
       stalled movements       {events.count(event => event is :stalled(_))}
       communication losses    {events.count(event => event is :lost(:unreliable))}
       contradictory readings  {events.count(event => event is :lost(:contradictory))}
-
+    {gaps_line}
     """
 }
 
-// The events come from the program's own Timeline, which timeline.tests checks against a model.
+// The events come from the program's own Timeline, which timeline.tests checks against a model. The
+// gaps come straight from the file's times.
 pub fn report_of(file: [u8], timing: Timing) -> Printed {
   contents = contents_of(file)
   last = contents.scans.last() else return Printed { text: "", damage: contents.damage }
   width = min(contents.names.map(name => name.size).max() else 0, 24)
   names = contents.names.map(name => name.pad_end(width))
-  var timeline = Timeline(timing), events = List<Event>(), text = "TIMELINE\n"
-  for scan in contents.scans {
+  var timeline = Timeline(timing), events = List<Event>(), gaps = 0, text = "TIMELINE\n"
+  for index, scan in contents.scans {
+    if contents.scans.get(index - 1) is some(earlier) and scan.time > earlier.time + 10s {
+      text.add("GAP: no scans for {scan.time - earlier.time}, ")
+      text.add("between {format_ms(earlier.time)} and {format_ms(scan.time)}\n")
+      gaps += 1
+    }
+
     step = timeline.add(Scan { number: scan.number, time: scan.time, changes: scan.changes })
     if not step.entries.is_empty() { text.add(heading(step)) }
     for entry in step.entries {
@@ -171,7 +179,7 @@ pub fn report_of(file: [u8], timing: Timing) -> Printed {
     }
   }
 
-  if events.is_empty() { text.add("Nothing happened.\n") }
+  if events.is_empty() and gaps == 0 { text.add("Nothing happened.\n") }
   if contents.damage is some(message) {
     text.add("\nINCOMPLETE: {message}. This report stops at scan {last.number}.\n")
   }
@@ -181,5 +189,6 @@ pub fn report_of(file: [u8], timing: Timing) -> Printed {
     text.add("  {names[index]}  {state_text(breaker, last.time)}\n")
   }
 
-  Printed { text: text + totals_text(events, names.size, last.number), damage: contents.damage }
+  text.add(totals_text(events, gaps, names.size, last.number))
+  Printed { text, damage: contents.damage }
 }
