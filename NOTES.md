@@ -31,6 +31,9 @@ SPEC.md is a brief, so these were decided here. Each is worth a look by the owne
 5. A breaker's last trustworthy state is what its latest trustworthy reading said, at that time.
 6. A recording that stops inside a scan, whose times go back, or that can't be read to its end is never
    passed off as a whole one, and nor is its list of changes.
+7. Every gap is shown, once and in its place, and nothing else is called a gap.
+8. A recording with no gap gets the same report whatever `--gap` is, with no word of gaps, and looking
+   for them doesn't slow it.
 
 ## Other rules
 - The events of one scan are listed in the order of the file's names, which says nothing about time.
@@ -43,6 +46,10 @@ SPEC.md is a brief, so these were decided here. Each is worth a look by the owne
 - A reading that can't be trusted ends the reclosing window, and starts the time for a stall again.
 - A movement whose start wasn't seen, or that ends where it began, isn't an operation.
 - A breaker that's unreliable, then contradictory, then unreliable again has lost communication twice.
+- A gap's line comes after all that the earlier scan prints, and before the later scan's heading. It isn't
+  an event, so it gives a quiet scan no heading, and doesn't count towards "(order unknown)". But a timeline
+  with a gap never says "Nothing happened." The totals have their line for gaps only if there is one.
+- A gap lies between two scans that were read. The time of a scan that's damaged or cut short makes none.
 - Two scans may have the same time, and then the file gives their order. A scan that's older than the one
   before it is damage, and nothing after it is read.
 - A file that grows during a run is read as far as it went at the start. If it shrinks, or another

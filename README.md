@@ -23,7 +23,7 @@ The report begins like this, and [examples/storm.report](examples/storm.report) 
 
 | Command | What it does |
 |-|-|
-| `report SCANS` | Prints the account. A movement has stalled once it has lasted for `--stall` (1s), and a closing within `--reclose` (15s) of an opening is automatic. |
+| `report SCANS` | Prints the account. A movement has stalled once it has lasted for `--stall` (1s), and a closing within `--reclose` (15s) of an opening is automatic. More than `--gap` (10s) between two scans is a gap. |
 | `changes SCANS` | Lists every scan's changed bits as text, in the form of [examples/storm.txt](examples/storm.txt). |
 | `replay CHANGES -o SCANS` | Turns such a list back into scans. Its first scan names the breakers. |
 
@@ -31,6 +31,13 @@ An input may be `-`, for standard input. The exit code is 1 for damaged input, 2
 line or input that can't be read, and 3 for output that can't be written. If a recording is damaged
 partway, or a read fails, the scans before that are still printed, and the report or the list says
 INCOMPLETE. `replay` refuses such a list until you remove that line.
+
+## Gaps
+A recorder can drop out, so the timeline has a line for each gap, and the totals count them.
+
+    GAP: no scans for 3600s, between 2027-01-07T09:00:00.100Z and 2027-01-07T10:00:00.100Z
+
+What's done and undone within a gap can't be seen, so a state's "since" may reach back over one.
 
 ## Speed
 Every core reads its own part of a file, and compares it 64 bytes at a time. The scans aren't kept.
@@ -79,10 +86,13 @@ Each stage is proved by itself, for the calls that return. The last two lists sa
   for each movement. After a reading that can't be trusted, a movement counts as a new one.
 - Each breaker gets its own readings. A scan's events are just those that visiting every breaker in that
   scan would find, each once.
+- A gap is found exactly where a scan comes more than the limit after the one before it.
 
 **Printing them** (src/report.stet, src/change_list.stet)
-- **In the report, the text for a scan with several events starts with that scan's heading, which says
-  "order unknown".** Each event then gets a line that starts with its breaker's name.
+- In the report, the text for a scan that follows a gap starts with the gap's line, which has both scans'
+  times. A scan with no events gets nothing else, and no line at all if there's no gap.
+- **The text for a scan with several events starts with that scan's heading, which says "order unknown",**
+  after any gap's line. Each event then gets a line that starts with its breaker's name.
 - **`changes` prints a scan's heading, with "order unknown" if it has several changes,** then a line for
   each change, and nothing else.
 - The line for a breaker that's trustworthy again has the event's state and, if that's new, the earlier
@@ -106,4 +116,5 @@ divided in many ways. The timeline is also compared with a separate model.
 - The words for the other events and for a change's bits, the rest of a state's line, and the totals. So it's
   only tested that a loss isn't printed or counted as an opening, and that nothing else stands among a scan's
   lines. That a time is written just as the library writes it.
+- How a gap's length is written, the count of gaps, and that a timeline with one never says "Nothing happened."
 - The `replay` command, which reads a list and writes a file, and so the round trip through text.

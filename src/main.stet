@@ -17,7 +17,10 @@ type Command =
 data Thresholds {
   stall: Duration = 1s,     // a movement has stalled once it has lasted this long
   reclose: Duration = 15s,  // a closing this soon after an opening is automatic
-} where stall > 0s and reclose >= 0s, "--stall has to be above 0, and --reclose can't be negative"
+  gap: Duration = 10s,      // a longer time between two scans is a gap in the recording
+}
+  where stall > 0s and reclose >= 0s, "--stall has to be above 0, and --reclose can't be negative",
+    gap > 0s, "--gap has to be above 0"
 
 data Replay {
   out: cli.File,  // the file of scans to write
@@ -30,7 +33,12 @@ data WouldOverwrite {}
 
 fn print_report(take input: Input, thresholds: Thresholds) {
   names = recording.read_names(edit input.reader)
-  timing = Timing { stall_limit: thresholds.stall, reclose_window: thresholds.reclose }
+  timing = Timing {
+    stall_limit: thresholds.stall,
+    reclose_window: thresholds.reclose,
+    gap_limit: thresholds.gap,
+  }
+
   playback.print_scans(input, names.count(), Report(names, timing))
 }
 

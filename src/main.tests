@@ -178,13 +178,18 @@ fn result_of(printed: plain.Printed) -> CommandResult {
 // Runs both commands on a file, and on a pipe.
 fn expect_plain_answers(file: [u8]) {
   listed = result_of(plain.changes_of(file))
-  reported = result_of(plain.report_of(file, Timing { stall_limit: 1s, reclose_window: 15s }))
+  timing = Timing { stall_limit: 1s, reclose_window: 15s, gap_limit: 10s }
+  reported = result_of(plain.report_of(file, timing))
   with_tool(() => {
     write_file("scans", file)
     expect run_command("changes scans") == listed
     expect run_command("changes -", input: file) == listed
     expect run_command("report scans") == reported
     expect run_command("report -", input: file) == reported
+
+    // With this limit, few of the pauses are gaps.
+    expect run_command("report scans --gap 24h")
+      == result_of(plain.report_of(file, Timing { ..timing, gap_limit: 24h }))
   })
 }
 
@@ -293,6 +298,20 @@ test "an hour with no scans isn't reported as an hour in which nothing happened"
           gaps in the recording   2
 
         """,
+    }
+  })
+}
+
+test "--gap sets the longest pause that isn't a gap, and has to be above 0" with scenarios {
+  with_tool(() => {
+    expect report_on(quiet, "--gap 3599.98s").stdout.starts_with("TIMELINE\nNothing happened.\n")
+    expect report_on(quiet, "--gap 3599.979s").stdout.ends_with("  gaps in the recording   1\n")
+    expect report_on(quiet, "--gap 1us").stdout.ends_with("  gaps in the recording   5\n")
+    expect report_on(quiet, "--gap 0s")
+      == CommandResult { exit_code: 2, stderr: "breakers: --gap has to be above 0 (see --help)\n" }
+    expect report_on(quiet, "--gap -1s") == CommandResult {
+      exit_code: 2,
+      stderr: "breakers: --gap has to be a length of time, such as 250ms, 30s or 1h30m (see --help)\n",
     }
   })
 }

@@ -165,7 +165,8 @@ pub fn report_of(file: [u8], timing: Timing) -> Printed {
   names = contents.names.map(name => name.pad_end(width))
   var timeline = Timeline(timing), events = List<Event>(), gaps = 0, text = "TIMELINE\n"
   for index, scan in contents.scans {
-    if contents.scans.get(index - 1) is some(earlier) and scan.time > earlier.time + 10s {
+    if contents.scans.get(index - 1) is some(earlier)
+        and scan.time > earlier.time + timing.gap_limit {
       text.add("GAP: no scans for {scan.time - earlier.time}, ")
       text.add("between {format_ms(earlier.time)} and {format_ms(scan.time)}\n")
       gaps += 1

@@ -11,7 +11,7 @@ import ./timeline { Timing }
 with Fs, Disk, FileInfo, FileControl = FakeDisk.new(), Stdin = FakeStdin.new([])
 with Stdout = FakeStdout.new()
 
-const timing = Timing { stall_limit: 1s, reclose_window: 15s }
+const timing = Timing { stall_limit: 1s, reclose_window: 15s, gap_limit: 10s }
 
 fn take_printed() -> Text {
   text = Stdout.out.utf8_lossy()

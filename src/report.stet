@@ -21,6 +21,7 @@ data Totals {
   stalls: Int = 0,
   losses: Int = 0,
   contradictions: Int = 0,
+  gaps: Int = 0,
 }
 
 pub type Report {
@@ -44,7 +45,8 @@ pub Report is Printer {
 
   // Prints what this scan adds to the timeline, if anything.
   fn add(edit self, scan: Scan, edit out: Output) {
-    // What's printed for the scan starts with the heading for all of its events.
+    // What's printed for the scan starts with any gap before it, and then the heading for all of
+    // its events.
     claim Timeline.add.calls.size <= 1 and add_step.calls.size <= 1
     claim before Timeline.add(_, given) { given == scan }
     claim before add_step(_, _, _, printed) {
@@ -53,13 +55,15 @@ pub Report is Printer {
 
     claim any Timeline.add returned step {
       title = if step.after is none { "TIMELINE\n" } else { "" }
-      is_under_heading((old out).so_far() + title.bytes, out.so_far(), step)
+      is_under_heading((old out).so_far() + title.bytes + gap_line(step), out.so_far(), step)
     }
 
     step = @timeline.add(scan)
     for entry in step.entries { @totals.count(entry.event) }
     @totals.scans += 1
+    if step.follows_gap { @totals.gaps += 1 }
     if step.after is none { out.text.add("TIMELINE\n") }
+    add_gap(edit out.text, edit @stamper, step)
     add_step(edit out.text, edit @stamper, @names, step)
     out.flush_if_full()
   }
@@ -76,7 +80,7 @@ pub Report is Printer {
     claim if succeeds { add_state.calls.size == @timeline.breakers.size }
 
     latest = @timeline.latest else return
-    if @totals.events == 0 { out.text.add("Nothing happened.\n") }
+    if @totals.events == 0 and @totals.gaps == 0 { out.text.add("Nothing happened.\n") }
     if damage is some(found) {
       out.text.add("\nINCOMPLETE: {found.message}. This report stops at scan {@totals.scans}.\n")
     }
@@ -91,6 +95,32 @@ pub Report is Printer {
 
     out.text.add(@totals.text(@names.count()))
   }
+}
+
+// The prover doesn't know how a Duration is written, but it knows that two calls of this agree.
+fn duration_text(length: Duration) -> Text { "{length}" }
+
+// The line for the gap before a scan, or nothing if there's no gap.
+spec fn gap_line(step: Step) -> [u8] {
+  previous = step.after else return []
+  if not step.follows_gap { return [] }
+  "GAP: no scans for ".bytes
+    + duration_text(step.time - previous).bytes
+    + ", between ".bytes
+    + stamps.text_of(previous)
+    + " and ".bytes
+    + stamps.text_of(step.time)
+    + ['\n']
+}
+
+fn add_gap(edit text: Text, edit stamper: Stamper, step: Step) {
+  claim text.bytes == (old text).bytes + gap_line(step)
+
+  if not step.follows_gap { return }
+  previous = step.after else panic("a gap follows a scan")
+  (start, end) = (stamper.stamp(previous), stamper.stamp(step.time))
+  length = duration_text(step.time - previous)
+  text.add("GAP: no scans for {length}, between {start.text()} and {end.text()}\n")
 }
 
 const order_unknown = " (order unknown)\n"
@@ -262,7 +292,7 @@ fn Totals.count(edit self, event: Event) {
 }
 
 fn Totals.text(self, breaker_count: Int) -> Text {
-  """
+  var text = """
 
     TOTALS, for {breaker_count.with_noun("breaker", "breakers")} in {@scans.with_noun("scan", "scans")}
       openings                {@openings}
@@ -273,4 +303,7 @@ fn Totals.text(self, breaker_count: Int) -> Text {
       contradictory readings  {@contradictions}
 
     """
+
+  if @gaps > 0 { text.add("  gaps in the recording   {@gaps}\n") }
+  text
 }

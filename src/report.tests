@@ -7,7 +7,8 @@ import ./names { Gatherer }
 fn report_of(names: [Text], scans: [List<u8>]) -> Text {
   var gatherer = Gatherer()
   for name in names { expect gatherer.add(name) }
-  var report = Report(gatherer.finish(), Timing { stall_limit: 2s, reclose_window: 3s })
+  var report =
+    Report(gatherer.finish(), Timing { stall_limit: 2s, reclose_window: 3s, gap_limit: 1s })
   var out = Output()
   var known = changes.before_first_scan(names.size)
   with Stdout = FakeStdout.new() {

@@ -7,13 +7,17 @@ import ./changes { Change, differences, is_in_order }
 import ./recording { Scan }
 import ./status { Reading, reading_of, relevant_bits }
 
-pub data Timing { stall_limit: Duration, reclose_window: Duration } where stall_limit > 0s
+pub data Timing { stall_limit: Duration, reclose_window: Duration, gap_limit: Duration }
+  where stall_limit > 0s
+
+// Whether there's a gap in the recording between a scan at `previous` and the next, at `now`.
+pub fn Timing.is_gap(self, previous: Moment, now: Moment) -> Bool { now - previous > @gap_limit }
 
 pub data Entry { breaker: Size, event: Event }
 
 // The events that one scan showed first. Nothing is known of their order, so they're kept in the
 // order of the breakers. `after` is the time of the scan before, if there was one.
-pub data Step { number: Int, after: Moment?, time: Moment, entries: List<Entry> }
+pub data Step { number: Int, after: Moment?, time: Moment, follows_gap: Bool, entries: List<Entry> }
 
 data Movement { breaker: Size, start: Moment }
 
@@ -131,6 +135,10 @@ pub fn Timeline.add(edit self, scan: Scan) -> Step {
   claim @latest == scan.time and @timing == old @timing
   claim @breakers.size == if old @latest is none { scan.changes.size } else { (old @breakers).size }
 
+  // There's a gap just if this scan comes more than the limit after the one before.
+  claim result.follows_gap
+    == (old @latest is some(previous) and scan.time - previous > @timing.gap_limit)
+
   // Each breaker gets its own reading and is checked for a stall, and whatever it says is listed.
   claim every b in 0..@breakers.size {
     news = (old self).news(scan, b)
@@ -172,7 +180,8 @@ pub fn Timeline.add(edit self, scan: Scan) -> Step {
   if not stalls.is_empty() { merge(edit entries, stalls) }
 
   @latest = scan.time
-  Step { number: scan.number, after, time: scan.time, entries }
+  follows_gap = after is some(previous) and @timing.is_gap(previous, scan.time)
+  Step { number: scan.number, after, time: scan.time, follows_gap, entries }
 }
 
 // Adds the stalls to the scan's other events, in the order of the breakers.

@@ -84,12 +84,19 @@ type Milliseconds = Int where 1 <= it <= 8
 
 test "the timeline agrees with the model" (seed: u64, stall: Milliseconds, window: Milliseconds) {
   count = 5
-  timing = Timing { stall_limit: Duration.from_ms(stall), reclose_window: Duration.from_ms(window) }
+  timing = Timing {
+    stall_limit: Duration.from_ms(stall),
+    reclose_window: Duration.from_ms(window),
+    gap_limit: Duration.from_ms(each(1, 2, 3)),  // No pause here is longer than the last.
+  }
+
   var rng = random.new(seed), timeline = Timeline(timing), time = Moment.epoch()
   var known = changes.before_first_scan(count), bytes = List.filled(count, u8(2))
   var histories = List.filled(count, List<Sample>()), after: Moment? = none
   for number in 1..=40 {
-    time += Duration.from_ms(rng.below(4))  // Two scans may have the same time.
+    pause = Duration.from_ms(rng.below(4))  // Two scans may have the same time.
+    time += pause
+    follows_gap = number > 1 and pause > timing.gap_limit
     var entries = List<Entry>()
     for breaker in 0..count {
       bytes[breaker] = next_byte(edit rng, bytes[breaker])
@@ -102,7 +109,7 @@ test "the timeline agrees with the model" (seed: u64, stall: Milliseconds, windo
     found = changes.plain_extract(known, bytes)
     changes.replay(edit known, found)
     expect timeline.add(Scan { number, time, changes: found })
-      == Step { number, after, time, entries }
+      == Step { number, after, time, follows_gap, entries }
     expect timeline.breakers.map(one => one.last_trusted(time)) == histories.map(model_last_trusted)
     after = time
   }
