@@ -1,6 +1,12 @@
 // Follows one breaker's readings, and says what each new one means.
 import ./status { Fault, Reading, State }
 
+pub data Timing { stall_limit: Duration, reclose_window: Duration, gap_limit: Duration }
+  where stall_limit > 0s
+
+// Whether there's a gap in the recording between a scan at `previous` and the next, at `now`.
+pub fn Timing.is_gap(self, previous: Moment, now: Moment) -> Bool { now - previous > @gap_limit }
+
 pub type Event =
   // It left the state that's given, or was already moving in the first scan.
   | moving(from: State?)
@@ -92,7 +98,7 @@ pub fn Breaker.observe(
   reading: Reading,
   previous: Moment,
   now: Moment,
-  reclose_window: Duration,
+  timing: Timing,
 ) -> Event? {
   // A doubtful reading is never an operation, and nor is the reading after one.
   claim if reading is :doubtful(_) or old @reading is :doubtful(_) { not is_operation(result) }
@@ -107,7 +113,7 @@ pub fn Breaker.observe(
   claim (result is some(:reclosed(_)))
     == (reading == :trusted(:closed)
       and (old self).opened_at() is some(at)
-      and now - at <= reclose_window)
+      and now - at <= timing.reclose_window)
   claim if result == :opened { @opened_at() == now }
   claim if result != :opened and @rested == :open { @opened_at() == (old self).opened_at() }
 
@@ -141,7 +147,7 @@ pub fn Breaker.observe(
   claim result is not some(:stalled(_))
 
   if reading == @reading { return none }
-  event = @event_for(reading, now, reclose_window)
+  event = @event_for(reading, now, timing.reclose_window)
   match reading {
     :doubtful(_) => {
       if @reading is :trusted(state) { (@state_before_doubt, @noted_time) = (state, previous) }
@@ -209,11 +215,7 @@ spec fn latest_trusted(history: [Sample]) -> Sighting? {
 
 // Whatever a breaker has been through, the state and the time that it gives as its last trustworthy
 // ones, at the end or on being trustworthy again, are those of its latest trustworthy reading.
-pub fn remembers_the_latest_trusted(
-  history: [Sample],
-  window: Duration,
-  limit: Duration,
-) -> ProofOnly<Bool> {
+pub fn remembers_the_latest_trusted(history: [Sample], timing: Timing) -> ProofOnly<Bool> {
   require history.size > 0
   claim result
 
@@ -222,7 +224,7 @@ pub fn remembers_the_latest_trusted(
   for at in 1..history.size {
     invariant breaker.last_trusted(history[at - 1].time) == latest_trusted(history[..at])
 
-    _event = breaker.observe(history[at].reading, history[at - 1].time, history[at].time, window)
+    _event = breaker.observe(history[at].reading, history[at - 1].time, history[at].time, timing)
     spec is_right_so_far = is_right_so_far
       and if _event is some(:regained(_, before)) {
         before == latest_trusted(history[..at])
@@ -230,7 +232,7 @@ pub fn remembers_the_latest_trusted(
         true
       }
 
-    _ = breaker.check_stall(history[at].time, limit)
+    _ = breaker.check_stall(history[at].time, timing.stall_limit)
   }
 
   proof_only(

@@ -8,15 +8,17 @@ table reading_named(letter: u8) -> Reading {
   else => :doubtful(:contradictory)
 }
 
-// Takes a letter for each second's reading. A stall takes 2 s, and a reclosure at most 3 s.
+const timing = Timing { stall_limit: 2s, reclose_window: 3s, gap_limit: 1s }
+
+// Takes a letter for each second's reading.
 fn events(letters: Str) -> List<Event> {
   first = reading_named(letters[0])
   var breaker = Breaker(first, second(0)), found = List<Event>()
   if first_event(first) is some(event) { found.push(event) }
   for n in 1..letters.size {
-    observed = breaker.observe(reading_named(letters[n]), second(n - 1), second(n), 3s)
+    observed = breaker.observe(reading_named(letters[n]), second(n - 1), second(n), timing)
     if observed is some(event) { found.push(event) }
-    if breaker.check_stall(second(n), 2s) is some(event) { found.push(event) }
+    if breaker.check_stall(second(n), timing.stall_limit) is some(event) { found.push(event) }
   }
 
   found

@@ -2,11 +2,11 @@
 import cli
 import io
 import system
+import ./breaker { Timing }
 import ./change_list
 import ./playback
 import ./recording { Damage, Input, Unreadable }
 import ./report { Report }
-import ./timeline { Timing }
 
 // Works out what each circuit breaker did, from a recording of substation status scans.
 type Command =

@@ -1,11 +1,11 @@
 // The plain version of `report` and `changes`, which the fast one is compared with. It holds the
 // whole file, compares a byte at a time, and leaves every time and number to the library.
 import time { format_ms }
-import ./breaker { Breaker, Event }
+import ./breaker { Breaker, Event, Timing }
 import ./changes { Change }
 import ./recording { Scan }
 import ./status { Fault }
-import ./timeline { Step, Timeline, Timing }
+import ./timeline { Step, Timeline }
 
 // What a command printed, and the damage that stopped it, if any did.
 pub data Printed { text: Text, damage: Text? }

@@ -2,11 +2,11 @@
 import random
 import sim
 import system { FakeDisk, FakeStdin, FakeStdout }
+import ./breaker { Timing }
 import ./change_list { Lister }
 import ./helpers { any_recording, scan_file }
 import ./plain { Printed }
 import ./report { Report }
-import ./timeline { Timing }
 
 with Fs, Disk, FileInfo, FileControl = FakeDisk.new(), Stdin = FakeStdin.new([])
 with Stdout = FakeStdout.new()

@@ -1,5 +1,5 @@
 // The account that the control room reads: a timeline, each breaker's state, and the totals.
-import ./breaker { Breaker, Event, Sighting }
+import ./breaker { Breaker, Event, Sighting, Timing }
 import ./changes { Change }
 import ./names { Names }
 import ./output { Output }
@@ -7,7 +7,7 @@ import ./playback { Printer }
 import ./recording { Damage, Scan }
 import ./stamps { Stamper }
 import ./status { Fault, State }
-import ./timeline { Entry, Step, Timeline, Timing }
+import ./timeline { Entry, Step, Timeline }
 
 // A longer name sticks out of its column, so that it doesn't widen every line.
 const max_column_width = 24

@@ -2,16 +2,10 @@
 // them.
 part proofs/timeline
 
-import ./breaker { Breaker, Event, first_event }
+import ./breaker { Breaker, Event, Timing, first_event }
 import ./changes { Change, differences, is_in_order }
 import ./recording { Scan }
 import ./status { Reading, reading_of, relevant_bits }
-
-pub data Timing { stall_limit: Duration, reclose_window: Duration, gap_limit: Duration }
-  where stall_limit > 0s
-
-// Whether there's a gap in the recording between a scan at `previous` and the next, at `now`.
-pub fn Timing.is_gap(self, previous: Moment, now: Moment) -> Bool { now - previous > @gap_limit }
 
 pub data Entry { breaker: Size, event: Event }
 
@@ -71,7 +65,7 @@ fn observed(
   timing: Timing,
 ) -> Outcome {
   var breaker = copy before
-  event = breaker.observe(reading, previous, now, timing.reclose_window)
+  event = breaker.observe(reading, previous, now, timing)
   Outcome { breaker, event }
 }
 
@@ -265,8 +259,7 @@ fn observe_changes(
 
     proof one_more_change(changes, index)
     reading = reading_of(change.bits)
-    event =
-      breakers[change.breaker].observe(reading, previous, now, timing.reclose_window) else continue
+    event = breakers[change.breaker].observe(reading, previous, now, timing) else continue
     entries.push(Entry { breaker: change.breaker, event })
     if reading == :trusted(:moving) {
       movements.push_back(Movement { breaker: change.breaker, start: now })
