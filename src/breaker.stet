@@ -240,3 +240,46 @@ pub fn remembers_the_latest_trusted(history: [Sample], timing: Timing) -> ProofO
       and breaker.last_trusted(history[history.size - 1].time) == latest_trusted(history)
   )
 }
+
+// Whatever a breaker has been through, a closing that's called automatic is timed from its latest
+// opening, and no gap came just before that. So it can't have opened long before it's said to have:
+// it was seen closed, or still moving, no longer ago than the window and the limit for a gap.
+pub fn recloses_only_after_a_timed_opening(history: [Sample], timing: Timing) -> ProofOnly<Bool> {
+  require history.size > 0
+  claim result
+
+  var breaker = Breaker(history[0].reading, history[0].time)
+  spec var opening = 0  // The place in the history of the latest opening, if there's been one.
+  spec var is_right_so_far = true
+  for at in 1..history.size {
+    invariant 0 <= opening < at and breaker.reading == history[at - 1].reading
+    invariant if breaker.opened_at() is some(time) {
+      is_timed_opening(history, opening, timing.gap_limit) and time == history[opening].time
+    }
+
+    now = history[at].time
+    _event = breaker.observe(history[at].reading, history[at - 1].time, now, timing)
+    spec opening = if _event == :opened { at } else { opening }
+    spec is_right_so_far = is_right_so_far
+      and if _event is some(:reclosed(open_for)) {
+        is_timed_opening(history, opening, timing.gap_limit)
+          and open_for == now - history[opening].time
+          and now.micros() - history[opening - 1].time.micros()
+            <= timing.reclose_window.micros() + timing.gap_limit.micros()
+      } else {
+        true
+      }
+
+    _ = breaker.check_stall(now, timing.stall_limit)
+  }
+
+  proof_only(is_right_so_far)
+}
+
+// Whether the breaker is open at this place, and was closed or moving at most `limit` earlier.
+spec fn is_timed_opening(history: [Sample], at: Int, limit: Duration) -> Bool {
+  0 < at < history.size
+    and history[at].reading == :trusted(:open)
+    and history[at - 1].reading is :trusted(:closed | :moving)
+    and history[at].time - history[at - 1].time <= limit
+}

@@ -40,14 +40,18 @@ fn model_stall(history: [Sample], limit: Duration) -> Event? {
   }
 }
 
-fn model_arrival(earlier: [Sample], now: Sample, state: State, window: Duration) -> Event {
-  rests = trusted_run(earlier).filter(sample => sample.state() != :moving)
-  from = rests.last() else return :settled(state)
+fn model_arrival(earlier: [Sample], now: Sample, state: State, timing: Timing) -> Event {
+  run = trusted_run(earlier)
+  from = run.last_where(sample => sample.state() != :moving) else return :settled(state)
   if from.state() == state { return :returned(state) }
   if state == :open { return :opened }
-  last_closed = rests.find_last_where(sample => sample.state() == :closed) else return :closed
-  open_for = now.time - rests[last_closed + 1].time
-  if open_for <= window { :reclosed(open_for) } else { :closed }
+  last_closed = run.find_last_where(sample => sample.state() == :closed) else return :closed
+  since_closed = run[last_closed..]
+  opening = since_closed.find_where(sample => sample.state() == :open) else panic("it rested open")
+  opened_at = since_closed[opening].time
+  if opened_at > since_closed[opening - 1].time + timing.gap_limit { return :closed }
+  open_for = now.time - opened_at
+  if open_for <= timing.reclose_window { :reclosed(open_for) } else { :closed }
 }
 
 // The event that the last sample of a breaker's history shows.
@@ -66,7 +70,7 @@ fn model_event(history: [Sample], timing: Timing) -> Event? {
   if before.state() is none { return :regained(state, model_last_trusted(earlier)) }
   if before.state() == state { return model_stall(history, timing.stall_limit) }
   if state == :moving { return :moving(before.state()) }
-  model_arrival(earlier, now, state, timing.reclose_window)
+  model_arrival(earlier, now, state, timing)
 }
 
 // Mostly trusted states, so that long stories come up, with noise in the bits that don't matter.
