@@ -32,7 +32,8 @@ SPEC.md is a brief, so these were decided here. Each is worth a look by the owne
 6. A recording that stops inside a scan, whose times go back, or that can't be read to its end is never
    passed off as a whole one, and nor is its list of changes.
 7. Every gap is shown, once and in its place, and nothing else is called a gap.
-8. A recording with no gap gets the same report whatever `--gap` is, with no word of gaps, and looking
+8. No closing is called automatic because of an opening that was first seen just after a gap.
+9. A recording with no gap gets the same report whatever `--gap` is, with no word of gaps, and looking
    for them doesn't slow it.
 
 ## Other rules
@@ -49,6 +50,9 @@ SPEC.md is a brief, so these were decided here. Each is worth a look by the owne
 - A gap's line comes after all that the earlier scan prints, and before the later scan's heading. It isn't
   an event, so it gives a quiet scan no heading, and doesn't count towards "(order unknown)". But a timeline
   with a gap never says "Nothing happened." The totals have their line for gaps only if there is one.
+- An opening has no time if the first scan that shows the breaker open follows a gap, even if it began to
+  move before the gap, or the gap is so short that the closing has to be within the window. A breaker that's
+  still moving after the gap, and open in a later scan, does start the window.
 - A gap lies between two scans that were read. The time of a scan that's damaged or cut short makes none.
 - Two scans may have the same time, and then the file gives their order. A scan that's older than the one
   before it is damage, and nothing after it is read.

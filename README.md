@@ -37,7 +37,9 @@ A recorder can drop out, so the timeline has a line for each gap, and the totals
 
     GAP: no scans for 3600s, between 2027-01-07T09:00:00.100Z and 2027-01-07T10:00:00.100Z
 
-What's done and undone within a gap can't be seen, so a state's "since" may reach back over one.
+An opening that's first seen just after a gap is counted, but its time is unknown. So the closing that follows
+it is CLOSED, and never automatic. The reclosing window of any other opening runs on through a gap, as does
+the time for a stall. What's done and undone within a gap can't be seen, so a state's "since" may reach back over one.
 
 ## Speed
 Every core reads its own part of a file, and compares it 64 bytes at a time. The scans aren't kept.
@@ -78,7 +80,11 @@ Each stage is proved by itself, for the calls that return. The last two lists sa
 - **An unreliable reading never counts as a breaker operating,** and nor does a contradictory one, or the
   reading after either. A breaker opens or closes exactly when a trustworthy reading finds it in the other
   position, with only trustworthy readings between. A closing is automatic exactly when it's within the
-  window of such an opening, again with only trustworthy readings between.
+  window of such an opening, again with only trustworthy readings between, and with no gap just before the
+  scan that first showed the opening.
+- **No closing is called automatic because of an opening that was first seen just after a gap.** After any
+  history, a breaker that's said to have reclosed was seen closed or moving, just before it opened, no longer
+  ago than the window and the limit for a gap together.
 - Every change to an unreliable or a contradictory reading is an event.
 - After any history, a breaker's last trustworthy state and its time are those of its latest trustworthy
   reading. When it's trustworthy again, the event has its new state, and that earlier state and time.

@@ -46,7 +46,8 @@ pub type Breaker {
   claim not @was_seen_opening or @rested == :open
   claim not @is_stalled or @reading == :trusted(:moving)
 
-// When it was seen to open, if every reading since then has been trusted and none said closed.
+// When it was seen to open, if every reading since then has been trusted and none said closed. An
+// opening that's first seen just after a gap has no time.
 fn Breaker.opened_at(self) -> Moment? {
   if @was_seen_opening { @noted_time } else { none }
 }
@@ -114,7 +115,10 @@ pub fn Breaker.observe(
     == (reading == :trusted(:closed)
       and (old self).opened_at() is some(at)
       and now - at <= timing.reclose_window)
-  claim if result == :opened { @opened_at() == now }
+  claim if result == :opened {
+    @opened_at() == if now - previous > timing.gap_limit { none } else { some(now) }
+  }
+
   claim if result != :opened and @rested == :open { @opened_at() == (old self).opened_at() }
 
   // Every new reading is an event, and a doubtful one is a loss.
@@ -157,7 +161,9 @@ pub fn Breaker.observe(
     :trusted(:moving) => {}
     :trusted(:open) => {
       @rested = :open
-      if event == :opened { (@was_seen_opening, @noted_time) = (true, now) }
+      if event == :opened and not timing.is_gap(previous, now) {
+        (@was_seen_opening, @noted_time) = (true, now)
+      }
     }
     :trusted(:closed) => {
       @rested = :closed
