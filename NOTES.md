@@ -1,26 +1,7 @@
 # Notes
 
 ## Open questions
-SPEC.md is a brief, so these were decided here. Each is worth a look by the owner.
-- **Which bits are which, and what does a file of scans look like?** No layout is given, so the
-  program has its own, which README.md describes.
-- **What if a byte says none, or several, of open, closed and moving?** It's reported as
-  contradictory, and trusted no more than an unreliable reading. That includes "closed and moving".
-  So a breaker that shows no bits on its way from closed to open isn't counted as opening, and one that
-  sticks at "closed and moving" isn't counted as stalled. If real breakers do that, both should mean moving.
-- **What makes a reclosure automatic, or a movement stalled?** The bits don't say, so time decides:
-  closed again within 15 s of an opening, and still moving after 1 s. Both are options.
-- **Did a breaker operate if it was closed before a loss of communication, and is open after it?**
-  The report says that its state changed unseen, and doesn't count an opening.
-- **Should a long gap between scans be flagged?** It isn't. A breaker that opened at some time in an hour's
-  gap, and closes a second after the gap, has "RECLOSED automatically, 1s after it opened". A stall that ends
-  within a gap is missed. Only the headings' times show the gap. It could instead be treated as a loss.
-- **Is a movement on both sides of a loss of communication one movement?** Here it's two, so a stuck breaker
-  can be counted as stalling twice, or never if its link drops every second.
-- **Should a recording and a list end with a count or a checksum?** Neither does. So a changed status byte is
-  believed, and a file that's cut exactly between two scans is a shorter recording. A list that's cut between
-  two lines, as when `changes` is killed, is replayed without the rest of its last scan's changes. An ending
-  would catch these, but recorders and lists that are written by hand would need one too.
+None.
 
 ## Rules that must always hold
 1. An unreliable reading never counts as a breaker operating.
@@ -33,10 +14,20 @@ SPEC.md is a brief, so these were decided here. Each is worth a look by the owne
    passed off as a whole one, and nor is its list of changes.
 7. Every gap is shown, once and in its place, and nothing else is called a gap.
 8. No closing is called automatic because of an opening that was first seen just after a gap.
-9. A recording with no gap gets the same report whatever `--gap` is, with no word of gaps, and looking
-   for them doesn't slow it.
+9. Looking for gaps neither changes nor slows the report of a recording that has none.
 
 ## Other rules
+- The bits, the file's layout, and the defaults of 1s for a stall and 15s for a reclosure are as README.md
+  gives them.
+- Neither a recording nor a list ends with a count or a checksum. So a changed status byte is believed, and
+  a file that's cut exactly between two scans is a shorter recording. A list that's cut between two lines is
+  replayed without the rest of its last scan's changes.
+- A byte with none, or several, of open, closed and moving is reported as contradictory, since this grid has
+  its own bit for moving. It's trusted no more than an unreliable reading. That includes "closed and moving".
+- A breaker that's in one state before a loss of communication, and in another after it, has "changed unseen".
+  That isn't counted as an opening or a closing.
+- A movement on both sides of a loss of communication is two movements. So a stuck breaker can be counted as
+  stalling twice, or never if its link drops every second.
 - The events of one scan are listed in the order of the file's names, which says nothing about time.
 - The start of a movement is an event of its own, so two breakers that began to move in the same scan
   are shown together, even if one finishes first.
