@@ -46,6 +46,22 @@ cmp report piped
 "$PROGRAM" report - < scans | cmp report -
 STET_CORES=1 "$PROGRAM" report scans | cmp report -
 
+# With this limit, every scan but the first follows a gap, so no opening has a time.
+cat > expected <<'END'
+  openings                900
+  automatic reclosures    0
+  other closings          900
+  stalled movements       900
+  communication losses    900
+  contradictory readings  0
+  gaps in the recording   9999
+END
+"$PROGRAM" report scans --gap 19ms > gaps
+tail -n 7 gaps | diff expected -
+awk '/^scan/ { if (last) print "GAP: no scans for 20ms, between " last " and " $2; last = $2 }' list > expected
+grep '^GAP' gaps | cmp expected -
+cat scans | "$PROGRAM" report - --gap 19ms | cmp gaps -
+
 # Output that's lost while the cores are at work ends the run as it would any other.
 { "$PROGRAM" changes scans || echo $? > code; } | head -c 400000 > /dev/null
 [ "$(cat code)" = 141 ]
