@@ -61,9 +61,12 @@ pub Report is Printer {
     step = @timeline.add(scan)
     for entry in step.entries { @totals.count(entry.event) }
     @totals.scans += 1
-    if step.follows_gap { @totals.gaps += 1 }
     if step.after is none { out.text.add("TIMELINE\n") }
-    add_gap(edit out.text, edit @stamper, step)
+    if step.follows_gap {
+      @totals.gaps += 1
+      add_gap(edit out.text, edit @stamper, step)
+    }
+
     add_step(edit out.text, edit @stamper, @names, step)
     out.flush_if_full()
   }
@@ -114,9 +117,9 @@ spec fn gap_line(step: Step) -> [u8] {
 }
 
 fn add_gap(edit text: Text, edit stamper: Stamper, step: Step) {
+  proved require step.follows_gap
   claim text.bytes == (old text).bytes + gap_line(step)
 
-  if not step.follows_gap { return }
   previous = step.after else panic("a gap follows a scan")
   (start, end) = (stamper.stamp(previous), stamper.stamp(step.time))
   length = duration_text(step.time - previous)
@@ -146,7 +149,7 @@ spec fn is_under_heading(before: [u8], after: [u8], step: Step) -> Bool {
   }
 }
 
-fn add_step(edit text: Text, edit stamper: Stamper, names: Names, step: Step) {
+inline fn add_step(edit text: Text, edit stamper: Stamper, names: Names, step: Step) {
   // The text for a scan starts with that scan's heading, and has no other.
   claim is_under_heading(old text, text, step)
   claim add_heading.calls.size <= 1
