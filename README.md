@@ -39,7 +39,9 @@ A recorder can drop out, so the timeline has a line for each gap, and the totals
 
 An opening that's first seen just after a gap is counted, but its time is unknown. So the closing that follows
 it is CLOSED, and never automatic. The reclosing window of any other opening runs on through a gap, as does
-the time for a stall. What's done and undone within a gap can't be seen, so a state's "since" may reach back over one.
+the time for a stall.
+
+What's done and undone within a gap can't be seen, so a state's "since" may reach back over one.
 
 ## Speed
 Every core reads its own part of a file, and compares it 64 bytes at a time. The scans aren't kept.
@@ -96,7 +98,7 @@ Each stage is proved by itself, for the calls that return. The last two lists sa
 
 **Printing them** (src/report.stet, src/change_list.stet)
 - In the report, the text for a scan that follows a gap starts with the gap's line, which has both scans'
-  times. A scan with no events gets nothing else, and no line at all if there's no gap.
+  times. After the first, a scan with no events gets nothing else, and no line at all if there's no gap.
 - **The text for a scan with several events starts with that scan's heading, which says "order unknown",**
   after any gap's line. Each event then gets a line that starts with its breaker's name.
 - **`changes` prints a scan's heading, with "order unknown" if it has several changes,** then a line for
