@@ -7,14 +7,18 @@ None.
 1. An unreliable reading never counts as a breaker operating.
 2. Changes first seen in the same scan are never presented as having a known order.
 3. Replaying the extracted changes reproduces every scan's relevant bits exactly.
-4. No opening, reclosure, stall or communication loss that the scans show is left out, and the bits
-   that don't matter never add one.
+4. No opening, reclosure, stall or communication loss that the scans show is left out of the timeline,
+   which `trips` sums up, and the bits that don't matter never add one.
 5. A breaker's last trustworthy state is what its latest trustworthy reading said, at that time.
 6. A recording that stops inside a scan, whose times go back, or that can't be read to its end is never
    passed off as a whole one, and nor is its list of changes.
 7. Every gap is shown, once and in its place, and nothing else is called a gap.
 8. No closing is called automatic because of an opening that was first seen just after a gap.
 9. Looking for gaps neither changes nor slows the report of a recording that has none.
+10. Every opening that `report` counts is in exactly one trip.
+11. No trip is called restored or locked out unless trustworthy readings, with no gap, show that from its
+    first opening on.
+12. No breaker that needs attention is left off the list.
 
 ## Other rules
 - The bits, the file's layout, and the defaults of 1s for a stall and 15s for a reclosure are as README.md
@@ -40,11 +44,25 @@ None.
 - A breaker that's unreliable, then contradictory, then unreliable again has lost communication twice.
 - A gap's line comes after all that the earlier scan prints, and before the later scan's heading. It isn't
   an event, so it gives a quiet scan no heading, and doesn't count towards "(order unknown)". But a timeline
-  with a gap never says "Nothing happened." The totals have their line for gaps only if there is one.
+  with a gap never says "Nothing happened." The totals of `report` have their line for gaps only if
+  there is one, and those of `trips` never do.
 - An opening has no time if the first scan that shows the breaker open follows a gap, even if it began to
   move before the gap, or the gap is so short that the closing has to be within the window. A breaker that's
   still moving after the gap, and open in a later scan, does start the window.
 - A gap lies between two scans that were read. The time of a scan that's damaged or cut short makes none.
+- A breaker has held only once a scan shows it still closed, `--reset` or more after the first scan of that
+  run of closed readings. So an opening in the very scan that would have shown that is in the same trip, and a
+  movement that goes back to closed starts the time again.
+- A trip's outcome goes by its last scan alone. So a breaker that locks out, and is then closed by hand and
+  holds, is `restored`. A stall or a closing that's first seen just after a gap isn't in the trip before it.
+- A trip that began in a gap is timed from the scan that first showed the opening. It can have STAYED OPEN
+  or be LOCKED OUT, but is never restored automatically.
+- A breaker is "seen open" until it has closed, which includes any time that it's moving.
+- A breaker that changed unseen to open begins no trip, but needs attention while it's open. A spare that has
+  ever read moving or closed, in a trustworthy reading, is no longer taken for a spare.
+- Each gap's line is printed in TRIPS even if there's no trip, and "None seen." then follows the last one.
+- Two trips whose first scans are different, but have the same time, aren't "(order unknown)".
+- A count before a noun has commas, as in "1,200 openings", and one in the column of totals has none.
 - Two scans may have the same time, and then the file gives their order. A scan that's older than the one
   before it is damage, and nothing after it is read.
 - A file that grows during a run is read as far as it went at the start. If it shrinks, or another
