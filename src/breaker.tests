@@ -1,12 +1,6 @@
-fn second(n: Int) -> Moment { Moment.from_seconds(n) }
+import ./helpers { reading_named }
 
-table reading_named(letter: u8) -> Reading {
-  'o'  => :trusted(:open)
-  'c'  => :trusted(:closed)
-  'm'  => :trusted(:moving)
-  '?'  => :doubtful(:unreliable)
-  else => :doubtful(:contradictory)
-}
+fn second(n: Int) -> Moment { Moment.from_seconds(n) }
 
 const timing = Timing { stall_limit: 2s, reclose_window: 3s, gap_limit: 1s }
 

@@ -1,5 +1,6 @@
 // Builds files of scans from README.md's description, with none of the program's code.
 import random
+import ./status { Reading }
 
 // 2027-01-07T09:00:00Z
 pub const start_ms = 1_799_312_400_000
@@ -53,4 +54,13 @@ pub fn any_recording(edit rng: random.Rng, breaker_count: Size, scan_count: Size
   }
 
   file
+}
+
+// For the tests that spell out one breaker's readings.
+pub table reading_named(letter: u8) -> Reading {
+  'o'  => :trusted(:open)
+  'c'  => :trusted(:closed)
+  'm'  => :trusted(:moving)
+  '?'  => :doubtful(:unreliable)
+  else => :doubtful(:contradictory)
 }
