@@ -84,15 +84,14 @@ pub Report is Printer {
 
     latest = @timeline.latest else return
     if @totals.events == 0 and @totals.gaps == 0 { out.text.add("Nothing happened.\n") }
-    if damage is some(found) {
-      out.text.add("\nINCOMPLETE: {found.message}. This report stops at scan {@totals.scans}.\n")
-    }
+    if damage is some(found) { out.text.add(incomplete_line(found, @totals.scans)) }
 
     stamp = @stamper.stamp(latest)
     out.text.add("\nLAST TRUSTWORTHY STATES, as of {stamp.text()}\n")
     for index, breaker in @timeline.breakers {
       add_name(edit out.text, @names, index)
       add_state(edit out.text, edit @stamper, breaker, latest)
+      out.text.push('\n')
       out.flush_if_full()
     }
 
@@ -100,11 +99,15 @@ pub Report is Printer {
   }
 }
 
+pub fn incomplete_line(damage: Damage, scan_count: Int) -> Text {
+  "\nINCOMPLETE: {damage.message}. This report stops at scan {scan_count}.\n"
+}
+
 // The prover doesn't know how a Duration is written, but it knows that two calls of this agree.
 fn duration_text(length: Duration) -> Text { "{length}" }
 
 // The line for the gap before a scan, or nothing if there's no gap.
-spec fn gap_line(step: Step) -> [u8] {
+pub spec fn gap_line(step: Step) -> [u8] {
   previous = step.after else return []
   if not step.follows_gap { return [] }
   "GAP: no scans for ".bytes
@@ -116,7 +119,7 @@ spec fn gap_line(step: Step) -> [u8] {
     + ['\n']
 }
 
-fn add_gap(edit text: Text, edit stamper: Stamper, step: Step) {
+pub fn add_gap(edit text: Text, edit stamper: Stamper, step: Step) {
   proved require step.follows_gap
   claim text.bytes == (old text).bytes + gap_line(step)
 
@@ -197,7 +200,7 @@ fn add_heading(edit text: Text, edit stamper: Stamper, step: Step) {
 const spaces: Text = " ".repeat(max_column_width)
 
 // Starts a line with the column of names.
-inline fn add_name(edit text: Text, names: Names, breaker: Size) {
+pub inline fn add_name(edit text: Text, names: Names, breaker: Size) {
   claim ((old text).bytes + "  ".bytes + names.name_of(breaker) + "  ".bytes).is_prefix_of(
     text.bytes
   )
@@ -208,7 +211,7 @@ inline fn add_name(edit text: Text, names: Names, breaker: Size) {
   if name.size < width { text.add(spaces[..width - name.size]) }
 }
 
-table fault_text(fault: Fault) -> Str {
+pub table fault_text(fault: Fault) -> Str {
   :unreliable    => "COMMUNICATION LOST"
   :contradictory => "READING CONTRADICTORY"
 }
@@ -259,15 +262,15 @@ spec fn state_words(breaker: Breaker, latest: Moment) -> [u8] {
   "{last.state.name} when last seen at ".bytes + stamps.text_of(last.time)
 }
 
-fn add_state(edit text: Text, edit stamper: Stamper, breaker: Breaker, latest: Moment) {
+// The caller ends the line.
+pub fn add_state(edit text: Text, edit stamper: Stamper, breaker: Breaker, latest: Moment) {
   // The line goes on with the last trustworthy state, and with its time if that isn't the present.
   claim ((old text).bytes + state_words(breaker, latest)).is_prefix_of(text.bytes)
 
   since = stamper.stamp(breaker.since)
   match breaker.reading {
-    :trusted(state) if breaker.is_stalled =>
-      text.add("{state.name} since {since.text()}, STALLED\n")
-    :trusted(state) => text.add("{state.name} since {since.text()}\n")
+    :trusted(state) if breaker.is_stalled => text.add("{state.name} since {since.text()}, STALLED")
+    :trusted(state) => text.add("{state.name} since {since.text()}")
     :doubtful(fault) => {
       if breaker.last_trusted(latest) is some(last) {
         seen = stamper.stamp(last.time)
@@ -276,7 +279,7 @@ fn add_state(edit text: Text, edit stamper: Stamper, breaker: Breaker, latest: M
         text.add("unknown")
       }
 
-      text.add("; {fault_text(fault)} since {since.text()}\n")
+      text.add("; {fault_text(fault)} since {since.text()}")
     }
   }
 }
@@ -294,10 +297,15 @@ fn Totals.count(edit self, event: Event) {
   }
 }
 
+pub fn totals_heading(breaker_count: Int, scan_count: Int) -> Text {
+  breakers = breaker_count.with_noun("breaker", "breakers")
+  "TOTALS, for {breakers} in {scan_count.with_noun("scan", "scans")}"
+}
+
 fn Totals.text(self, breaker_count: Int) -> Text {
   var text = """
 
-    TOTALS, for {breaker_count.with_noun("breaker", "breakers")} in {@scans.with_noun("scan", "scans")}
+    {totals_heading(breaker_count, @scans)}
       openings                {@openings}
       automatic reclosures    {@reclosures}
       other closings          {@other_closings}
