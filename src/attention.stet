@@ -10,6 +10,8 @@ pub type Record {
   may_be_spare: Bool = true,
 }
 
+pub fn Record.new() -> Record { Record {} }
+
 fn Record.note(edit self, reading: Reading) {
   if reading is :trusted(:closed | :moving) { @may_be_spare = false }
 }

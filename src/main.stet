@@ -7,12 +7,14 @@ import ./change_list
 import ./playback
 import ./recording { Damage, Input, Unreadable }
 import ./report { Report }
+import ./trip_report { TripReport }
 
 // Works out what each circuit breaker did, from a recording of substation status scans.
 type Command =
   | report(scans: cli.FileOrDash, Thresholds)  // print a timeline and each breaker's last state
-  | changes(scans: cli.FileOrDash)             // list the changed bits of every scan
-  | replay(changes: cli.FileOrDash, Replay)    // turn a list of changes back into scans
+  | trips(scans: cli.FileOrDash, Thresholds, Trips)  // list each trip, and what needs attention
+  | changes(scans: cli.FileOrDash)  // list the changed bits of every scan
+  | replay(changes: cli.FileOrDash, Replay)  // turn a list of changes back into scans
 
 data Thresholds {
   stall: Duration = 1s,     // a movement has stalled once it has lasted this long
@@ -21,6 +23,14 @@ data Thresholds {
 }
   where stall > 0s and reclose >= 0s, "--stall has to be above 0, and --reclose can't be negative",
     gap > 0s, "--gap has to be above 0"
+
+fn Thresholds.timing(self) -> Timing {
+  Timing { stall_limit: @stall, reclose_window: @reclose, gap_limit: @gap }
+}
+
+data Trips {
+  reset: Duration = 30s,  // a trip is over once its breaker has stayed closed this long
+} where reset > 0s, "--reset has to be above 0"
 
 data Replay {
   out: cli.File,  // the file of scans to write
@@ -33,13 +43,12 @@ data WouldOverwrite {}
 
 fn print_report(take input: Input, thresholds: Thresholds) {
   names = recording.read_names(edit input.reader)
-  timing = Timing {
-    stall_limit: thresholds.stall,
-    reclose_window: thresholds.reclose,
-    gap_limit: thresholds.gap,
-  }
+  playback.print_scans(input, names.count(), Report(names, thresholds.timing()))
+}
 
-  playback.print_scans(input, names.count(), Report(names, timing))
+fn print_trips(take input: Input, thresholds: Thresholds, reset: Duration) {
+  names = recording.read_names(edit input.reader)
+  playback.print_scans(input, names.count(), TripReport(names, thresholds.timing(), reset))
 }
 
 fn print_changes(take input: Input) {
@@ -71,6 +80,8 @@ fn save_replay(list: cli.FileOrDash, out: Path) {
 fn run(command: Command) {
   match command {
     :report(scans, thresholds) => print_report(recording.open(scans.path()), thresholds)
+    :trips(scans, thresholds, options) =>
+      print_trips(recording.open(scans.path()), thresholds, options.reset)
     :changes(scans) => print_changes(recording.open(scans.path()))
     :replay(list, options) => save_replay(list, options.out.path())
   }

@@ -1,0 +1,149 @@
+// The short account: a line for each trip, the breakers that need attention, and the totals.
+import ./attention { Record }
+import ./breaker { Timing }
+import ./changes { Change }
+import ./names { Names }
+import ./output { Output }
+import ./playback { Printer }
+import ./recording { Damage, Scan }
+import ./report { add_gap, add_name, add_state, fault_text }
+import ./stamps { Stamper }
+import ./timeline { Timeline }
+import ./trip { Limits, Outcome, Summary }
+import ./trip_log { Sequel, TripLog }
+
+data Totals {
+  scans: Int = 0,
+  trips: Int = 0,
+  restored_automatically: Int = 0,
+  locked_out: Int = 0,
+  needing_attention: Int = 0,
+}
+
+pub type TripReport {
+  names: Names,
+  timeline: Timeline,
+  log: TripLog,
+  records: List<Record>,
+  totals: Totals = Totals {},
+  stamper: Stamper = Stamper(),
+}
+
+pub fn TripReport.new(take names: Names, timing: Timing, reset: Duration) -> TripReport {
+  log = TripLog(names.count(), Limits { reset, reclose_window: timing.reclose_window })
+  records = List.filled(names.count(), Record())
+  TripReport { names, timeline: Timeline(timing), log, records }
+}
+
+pub TripReport is Printer {
+  fn prefetch(self, coming: [Change]) {
+    for change in coming {
+      @timeline.breakers.prefetch(change.breaker)
+      @log.prefetch(change.breaker)
+      @records.prefetch(change.breaker)
+    }
+  }
+
+  // Prints any gap before this scan, and the trips whose turn has come.
+  fn add(edit self, scan: Scan, edit out: Output) {
+    step = @timeline.add(scan)
+    @totals.scans += 1
+    if step.after is none { out.text.add("TRIPS\n") }
+    if step.follows_gap {
+      @print_trips(:gap, edit out)
+      add_gap(edit out.text, edit @stamper, step)
+      out.flush_if_full()
+    }
+
+    @log.add(step)
+    attention.update(edit @records, @timeline.breakers, step)
+    @print_trips(:unknown, edit out)
+  }
+
+  // Prints the trips that are left, and all that follows them.
+  fn finish(edit self, damage: Damage?, edit out: Output) {
+    latest = @timeline.latest else return
+    @print_trips(:end, edit out)
+    if @totals.trips == 0 { out.text.add(none_seen) }
+    if damage is some(found) { out.text.add(report.incomplete_line(found, @totals.scans)) }
+
+    @print_attention(latest, edit out)
+    out.text.add(@totals.text(@names.count()))
+  }
+}
+
+const none_seen = "None seen.\n"
+
+fn TripReport.print_trips(edit self, sequel: Sequel, edit out: Output) {
+  while @log.next(sequel) is some(summary) {
+    @totals.count(summary.outcome)
+    add_trip(edit out.text, edit @stamper, @names, summary)
+    out.flush_if_full()
+  }
+}
+
+table outcome_text(outcome: Outcome) -> Str {
+  :restored_automatically => "restored automatically"
+  :restored               => "restored"
+  :stalled                => "STALLED"
+  :locked_out             => "LOCKED OUT"
+  :stayed_open            => "STAYED OPEN"
+  :unfinished(:open)      => "unfinished, last seen open"
+  :unfinished(:closed)    => "unfinished, last seen closed"
+  :unfinished(:moving)    => "unfinished, last seen moving"
+}
+
+fn add_trip(edit text: Text, edit stamper: Stamper, names: Names, summary: Summary) {
+  began = stamper.stamp(summary.start.time)
+  text.add("  {began.text()}")
+  add_name(edit text, names, summary.start.breaker)
+  openings = summary.openings.with_noun("opening", "openings")
+  text.add("{openings}, seen open for {summary.seen_open}: {outcome_text(summary.outcome)}")
+  match summary.interruption {
+    some(:gap) => text.add(", then a gap")
+    some(:doubt(fault)) => text.add(", then {fault_text(fault)}")
+    none => {}
+  }
+
+  if summary.start.follows_gap { text.add(" (began in a gap)") }
+  if summary.start.is_order_unknown { text.add(" (order unknown)") }
+  text.push('\n')
+}
+
+fn TripReport.print_attention(edit self, latest: Moment, edit out: Output) {
+  stamp = @stamper.stamp(latest)
+  out.text.add("\nNEEDS ATTENTION, as of {stamp.text()}\n")
+  for index, breaker in @timeline.breakers {
+    record = @records[index]
+    if not record.needs_attention(breaker.reading) { continue }
+    @totals.needing_attention += 1
+    add_name(edit out.text, @names, index)
+    add_state(edit out.text, edit @stamper, breaker, latest)
+    if record.stalls > 0 {
+      out.text.add("; {record.stalls.with_noun("stall", "stalls")}")
+    }
+
+    out.text.push('\n')
+    out.flush_if_full()
+  }
+
+  if @totals.needing_attention == 0 { out.text.add(none_seen) }
+}
+
+fn Totals.count(edit self, outcome: Outcome) {
+  @trips += 1
+  if outcome is :restored_automatically { @restored_automatically += 1 }
+  if outcome is :locked_out { @locked_out += 1 }
+}
+
+fn Totals.text(self, breaker_count: Int) -> Text {
+  """
+
+    {report.totals_heading(breaker_count, @scans)}
+      trips                   {@trips}
+      restored automatically  {@restored_automatically}
+      locked out              {@locked_out}
+      needing attention       {@needing_attention}
+
+    """
+}
