@@ -56,6 +56,37 @@ pub fn any_recording(edit rng: random.Rng, breaker_count: Size, scan_count: Size
   file
 }
 
+const storm_pauses_ms = [0, 1, 499, 500, 500, 500, 500, 1000, 1000, 1000]
+
+// A recording whose trips have time to unfold, since gaps and doubtful readings are rare. Most of
+// its times are whole half seconds apart, so they often meet a limit exactly.
+pub fn any_storm(edit rng: random.Rng) -> List<u8> {
+  breaker_count = 1 + rng.below(5)
+  var bits = List.filled_by(breaker_count, _ => u8(1 + rng.below(2)))
+  var scans = List<(Int, List<u8>)>(), now = 0
+  for _ in 0..=rng.below(60) {
+    now += if rng.below(25) == 0 {
+      10_001
+    } else {
+      storm_pauses_ms[rng.below(storm_pauses_ms.size)]
+    }
+
+    for edit reading in bits {
+      match rng.below(30) {
+        0 => reading = u8(rng.below(16))
+        1..=4 => reading = 1
+        5..=9 => reading = 2
+        10..=11 => reading = 4
+        else => {}
+      }
+    }
+
+    scans.push((now, bits))
+  }
+
+  scan_file(any_names(edit rng, breaker_count), scans)
+}
+
 // For the tests that spell out one breaker's readings.
 pub table reading_named(letter: u8) -> Reading {
   'o'  => :trusted(:open)

@@ -3,7 +3,7 @@ import random
 import server/scenarios {
   CommandResult, check_all_or_nothing, read_file_bytes, run_command, start_command, write_file,
 }
-import ./helpers { any_recording, scan_file, start_ms }
+import ./helpers { any_recording, any_storm, scan_file, start_ms }
 import ./plain
 
 fn two_breakers() -> List<u8> {
@@ -175,21 +175,26 @@ fn result_of(printed: plain.Printed) -> CommandResult {
   CommandResult { ..refusal(message), stdout: printed.text }
 }
 
-// Runs both commands on a file, and on a pipe.
+// Runs each command that reads scans on a file, and on a pipe.
 fn expect_plain_answers(file: [u8]) {
   listed = result_of(plain.changes_of(file))
   timing = Timing { stall_limit: 1s, reclose_window: 15s, gap_limit: 10s }
   reported = result_of(plain.report_of(file, timing))
+  summed_up = result_of(plain.trips_of(file, timing, 30s))
   with_tool(() => {
     write_file("scans", file)
     expect run_command("changes scans") == listed
     expect run_command("changes -", input: file) == listed
     expect run_command("report scans") == reported
     expect run_command("report -", input: file) == reported
+    expect run_command("trips scans") == summed_up
+    expect run_command("trips -", input: file) == summed_up
 
     // With this limit, few of the pauses are gaps.
     expect run_command("report scans --gap 24h")
       == result_of(plain.report_of(file, Timing { ..timing, gap_limit: 24h }))
+    expect run_command("trips scans --gap 24h")
+      == result_of(plain.trips_of(file, Timing { ..timing, gap_limit: 24h }, 30s))
   })
 }
 
@@ -690,5 +695,37 @@ test "gaps are shown even if there's no trip" with scenarios {
 
       NEEDS ATTENTION
       """)
+  })
+}
+
+test "any storm's trips are the plain version's, whatever the limits" (seed: u64) with scenarios {
+  var rng = random.new(seed)
+  with_tool(() => {
+    for _ in 0..5 {
+      file = any_storm(edit rng)
+      (stall, reclose) = (500ms * (1 + rng.below(4)), 500ms * rng.below(6))
+      (gap, reset) = ([999ms, 1s, 10s, 1m][rng.below(4)], [1us, 500ms, 2s, 4s][rng.below(4)])
+      timing = Timing { stall_limit: stall, reclose_window: reclose, gap_limit: gap }
+      options = "--stall {stall} --reclose {reclose} --gap {gap} --reset {reset}"
+      expect run_command("trips - {options}", input: file)
+        == result_of(plain.trips_of(file, timing, reset))
+    }
+  })
+}
+
+// Adds up the numbers that follow the name on each line that has these words.
+fn sum_of_lines(text: Str, words: Str) -> Int {
+  lines = text.lines().filter(line => line.contains(words))
+  lines.sum(line => line.words().get(2)?.to_int() else panic("no count in {line}"))
+}
+
+test "the trips have as many openings as the report counts" (seed: u64) with scenarios {
+  var rng = random.new(seed)
+  file = any_storm(edit rng)
+  with_tool(() => {
+    openings =
+      sum_of_lines(run_command("trips - --reset 2s", input: file).stdout, ", seen open for ")
+    expect run_command("report -", input: file).stdout
+      .contains("  openings                {openings}\n")
   })
 }

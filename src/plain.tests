@@ -1,5 +1,5 @@
-// The plain version of `report` and `changes`, which the fast one is compared with. It holds the
-// whole file, compares a byte at a time, and leaves every time and number to the library.
+// The plain version of `report`, `trips` and `changes`, which the fast one is compared with. It
+// holds the whole file, compares a byte at a time, and leaves every time and number to the library.
 import time { format_ms }
 import ./breaker { Breaker, Event, Timing }
 import ./changes { Change }
@@ -191,5 +191,165 @@ pub fn report_of(file: [u8], timing: Timing) -> Printed {
   }
 
   text.add(totals_text(events, gaps, names.size, last.number))
+  Printed { text, damage: contents.damage }
+}
+
+// One breaker in one scan.
+data Seen { time: Moment, follows_gap: Bool, bits: u8, event: Event? }
+
+fn Seen.state(self) -> Str? {
+  match @bits {
+    1 => "open"
+    2 => "closed"
+    4 => "moving"
+    else => none
+  }
+}
+
+// How long the last reading of these has gone on without a break.
+fn time_unchanged(run: [Seen]) -> Duration {
+  last = run[run.size - 1]
+  last.time - run[(run.find_last_where(seen => seen.bits != last.bits) else -1) + 1].time
+}
+
+fn has_held(run: [Seen], reset: Duration) -> Bool {
+  run[run.size - 1].state() == "closed" and time_unchanged(run) >= reset
+}
+
+// The scans of the trip that begins in the first of these.
+fn trip_from(rest: [Seen], reset: Duration) -> [Seen] {
+  for size in 1..rest.size {
+    if has_held(rest[..size], reset) or rest[size].follows_gap or rest[size].state() is none {
+      return rest[..size]
+    }
+  }
+
+  rest
+}
+
+fn outcome_of(trip: [Seen], timing: Timing, reset: Duration) -> Text {
+  if has_held(trip, reset) {
+    return if trip.any(seen => seen.event == :closed) {
+      "restored"
+    } else {
+      "restored automatically"
+    }
+  }
+
+  last = trip[trip.size - 1]
+  state = last.state() else panic("a trip's readings are trustworthy")
+  if state == "moving" and time_unchanged(trip) >= timing.stall_limit { return "STALLED" }
+  openings = trip.filter(seen => seen.event == :opened)
+  if state == "open" and last.time > openings[openings.size - 1].time + timing.reclose_window {
+    return if openings.size > 1 { "LOCKED OUT" } else { "STAYED OPEN" }
+  }
+
+  "unfinished, last seen {state}"
+}
+
+fn time_open(trip: [Seen]) -> Duration {
+  var total = 0s
+  for index, opening in trip {
+    if opening.event != :opened { continue }
+    closing = trip[index..].first_where(seen => seen.state() == "closed") else trip[trip.size - 1]
+    total += closing.time - opening.time
+  }
+
+  total
+}
+
+// `scan` is the index of a trip's first scan, and `words` are what follows the name on its line.
+data PlainTrip { scan: Int, name: Text, outcome: Text, words: Text }
+
+fn trips_in(history: [Seen], name: Str, timing: Timing, reset: Duration) -> List<PlainTrip> {
+  var trips = List<PlainTrip>(), end = 0
+  for scan, first in history {
+    if scan < end or first.event != :opened { continue }
+    trip = trip_from(history[scan..], reset)
+    end = scan + trip.size
+    outcome = outcome_of(trip, timing, reset)
+    openings = trip.count(seen => seen.event == :opened).with_noun("opening", "openings")
+    var words = "{openings}, seen open for {time_open(trip)}: {outcome}"
+    if not has_held(trip, reset) and history.get(end) is some(next) {
+      fault = if next.bits >= 8 { "COMMUNICATION LOST" } else { "READING CONTRADICTORY" }
+      words.add(", then {if next.follows_gap { "a gap" } else { fault }}")
+    }
+
+    if first.follows_gap { words.add(" (began in a gap)") }
+    trips.push(PlainTrip { scan, name, outcome, words })
+  }
+
+  trips
+}
+
+// What follows the state on a breaker's line, or none if it needs no attention.
+fn attention_note(history: [Seen]) -> Text? {
+  stalls = history.count(seen => seen.event is some(:stalled(_)))
+  if stalls > 0 { return "; {stalls.with_noun("stall", "stalls")}" }
+  state = history[history.size - 1].state()
+  is_spare = history.all(seen => seen.state() is none or seen.state() == "open")
+  if state == "closed" or (state == "open" and is_spare) { none } else { "" }
+}
+
+// This follows the words of the ticket, and looks at each breaker's whole history by itself. Only
+// the events come from the program's Timeline.
+pub fn trips_of(file: [u8], timing: Timing, reset: Duration) -> Printed {
+  contents = contents_of(file)
+  last = contents.scans.last() else return Printed { text: "", damage: contents.damage }
+  width = min(contents.names.map(name => name.size).max() else 0, 24)
+  names = contents.names.map(name => name.pad_end(width))
+  var timeline = Timeline(timing), known = changes.before_first_scan(names.size)
+  var histories = List.filled(names.size, List<Seen>())
+  for index, scan in contents.scans {
+    step = timeline.add(Scan { number: scan.number, time: scan.time, changes: scan.changes })
+    changes.replay(edit known, scan.changes)
+    follows_gap = index > 0 and scan.time > contents.scans[index - 1].time + timing.gap_limit
+    for breaker, bits in known {
+      event = step.entries.first_where(entry => entry.breaker == breaker)?.event
+      histories[breaker].push(Seen { time: scan.time, follows_gap, bits, event })
+    }
+  }
+
+  var trips = List<PlainTrip>(), text = "TRIPS\n"
+  for breaker, name in names {
+    trips.append(trips_in(histories[breaker], name, timing, reset))
+  }
+
+  for index, scan in histories[0] {
+    if scan.follows_gap {
+      earlier = histories[0][index - 1].time
+      text.add("GAP: no scans for {scan.time - earlier}, ")
+      text.add("between {format_ms(earlier)} and {format_ms(scan.time)}\n")
+    }
+
+    begun = trips.filter(trip => trip.scan == index)
+    for trip in begun {
+      text.add("  {format_ms(scan.time)}  {trip.name}  {trip.words}{order_note(begun.size)}\n")
+    }
+  }
+
+  if trips.is_empty() { text.add("None seen.\n") }
+  if contents.damage is some(message) {
+    text.add("\nINCOMPLETE: {message}. This report stops at scan {last.number}.\n")
+  }
+
+  text.add("\nNEEDS ATTENTION, as of {format_ms(last.time)}\n")
+  var listed = 0
+  for index, breaker in timeline.breakers {
+    note = attention_note(histories[index]) else continue
+    text.add("  {names[index]}  {state_text(breaker, last.time)}{note}\n")
+    listed += 1
+  }
+
+  if listed == 0 { text.add("None seen.\n") }
+  text.add("""
+
+    TOTALS, for {names.size.with_noun("breaker", "breakers")} in {last.number.with_noun("scan", "scans")}
+      trips                   {trips.size}
+      restored automatically  {trips.count(trip => trip.outcome == "restored automatically")}
+      locked out              {trips.count(trip => trip.outcome == "LOCKED OUT")}
+      needing attention       {listed}
+
+    """)
   Printed { text, damage: contents.damage }
 }
