@@ -62,6 +62,46 @@ awk '/^scan/ { if (last) print "GAP: no scans for 20ms, between " last " and " $
 grep '^GAP' gaps | cmp expected -
 cat scans | "$PROGRAM" report - --gap 19ms | cmp gaps -
 
+# The last trip begins 20s before the end, so the 50 that begin latest haven't held for 30s.
+cat > expected <<'END'
+TOTALS, for 20,003 breakers in 10,000 scans
+  trips                   900
+  restored automatically  850
+  locked out              0
+  needing attention       900
+END
+"$PROGRAM" trips scans > trips
+tail -n 5 trips | diff expected -
+cat scans | "$PROGRAM" trips - | cmp trips -
+STET_CORES=1 "$PROGRAM" trips scans | cmp trips -
+
+"$PROGRAM" trips scans --gap 19ms > trips
+[ "$(grep -c ', then a gap (began in a gap)$' trips)" = 900 ]
+grep '^GAP' gaps > expected
+grep '^GAP' trips | cmp expected -
+
+# One breaker stays open, so the 100,000 trips of another all wait for its line. A third never holds.
+awk 'BEGIN {
+  for (scan = 0; scan <= 300000; scan++) {
+    printf "scan 2027-01-07T09:%02d:%02d.%03dZ\n", int(scan / 60000), int(scan / 1000) % 60, scan % 1000
+    if (scan < 2) print "  A " (scan ? "open" : "closed")
+    if (scan == 0 || scan % 3) print "  B " (scan % 3 == 1 ? "open" : "closed")
+    print "  C " (scan % 2 ? "open" : "closed")
+  }
+}' | "$PROGRAM" replay - -o flapping
+
+cat > expected <<'END'
+TRIPS
+  2027-01-07T09:00:00.001Z  A  1 opening, seen open for 299.999s: STAYED OPEN (order unknown)
+  2027-01-07T09:00:00.001Z  B  1 opening, seen open for 1ms: restored automatically (order unknown)
+  2027-01-07T09:00:00.001Z  C  150,000 openings, seen open for 150s: unfinished, last seen closed (order unknown)
+  2027-01-07T09:00:00.004Z  B  1 opening, seen open for 1ms: restored automatically
+END
+"$PROGRAM" trips flapping --reset 1ms > trips
+head -n 5 trips | diff expected -
+grep -qx '  restored automatically  100000' trips
+grep ' B  ' trips | LC_ALL=C sort -cu
+
 # Output that's lost while the cores are at work ends the run as it would any other.
 { "$PROGRAM" changes scans || echo $? > code; } | head -c 400000 > /dev/null
 [ "$(cat code)" = 141 ]
@@ -84,3 +124,8 @@ code=0
 [ "$code" = 1 ]
 grep -q 'INCOMPLETE: scan 6001 is older than the one before it. This report stops at scan 6000' report
 cat scans | "$PROGRAM" report - 2> err | cmp report -
+
+code=0
+"$PROGRAM" trips scans > trips 2> err || code=$?
+[ "$code" = 1 ]
+[ "$(grep INCOMPLETE trips)" = "$(grep INCOMPLETE report)" ]

@@ -44,8 +44,10 @@ done
 expect_exit 0 "$PROGRAM" replay - -o in < list
 
 if [ -w /dev/full ]; then
-  expect_exit 3 sh -c '"$PROGRAM" report in > /dev/full'
-  expect_text err "can't write the output"
+  for command in report trips; do
+    expect_exit 3 sh -c '"$PROGRAM" $0 in > /dev/full' $command
+    expect_text err "can't write the output"
+  done
 fi
 
 expect_exit 0 "$PROGRAM" --help
