@@ -30,7 +30,7 @@ pub type Breaker {
   pub readonly since: Moment,
   pub readonly is_stalled: Bool = false,
   // Where it last rested, if every reading since then has been trusted.
-  rested: State? = none,
+  pub readonly rested: State? = none,
   // The last trusted state before the latest doubtful readings.
   state_before_doubt: State? = none,
   was_seen_opening: Bool = false,

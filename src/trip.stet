@@ -1,5 +1,5 @@
 // Follows one trip from its first opening, and says what came of it.
-import ./breaker { Event }
+import ./breaker { Breaker, Event, Sample, Timing }
 import ./status { Fault, State }
 
 // A breaker has held once it has read closed for `reset`. One that's open for longer than
@@ -65,6 +65,9 @@ pub fn Trip.is_over(self, latest: Moment, reset: Duration) -> Bool {
 // Takes an event of the trip's breaker in the scan at `now`. The scan before that was at
 // `previous`, and the trip mustn't have been over by then.
 pub fn Trip.follow(edit self, event: Event, previous: Moment, now: Moment) {
+  claim @start == old @start
+  claim @openings == old @openings + if event is :opened { 1 } else { 0 }
+
   match event {
     :opened => {
       @openings += 1
@@ -92,16 +95,15 @@ fn Trip.enter(edit self, state: State, now: Moment) {
 // Sums up a trip that's over, or else that ends with the scan at `latest`, because a gap or the end
 // of the recording comes next.
 pub fn Trip.summary(self, latest: Moment, is_gap_next: Bool, limits: Limits) -> Summary {
+  claim result.start == @start and result.openings == @openings
+
   has_held = @has_held(latest, limits.reset)
   last = @loss?.last_seen else latest
+  is_past_window = last - @latest_opening > limits.reclose_window
   outcome: Outcome = match @state {
     :closed if has_held => if @is_all_automatic { :restored_automatically } else { :restored }
     :moving if @is_stalled => :stalled
-    :open if last - @latest_opening > limits.reclose_window => if @openings > 1 {
-      :locked_out
-    } else {
-      :stayed_open
-    }
+    :open if is_past_window => if @openings > 1 { :locked_out } else { :stayed_open }
     else => :unfinished(@state)
   }
 
@@ -112,4 +114,135 @@ pub fn Trip.summary(self, latest: Moment, is_gap_next: Bool, limits: Limits) -> 
 
   seen_open = if @has_closed { @open_for } else { @open_for + (last - @latest_opening) }
   Summary { start: @start, openings: @openings, seen_open, outcome, interruption }
+}
+
+// Places in a trip's history: its last scan, its latest opening, and the start of the last run of
+// the same reading.
+data Places { last: Int, opening: Int, run: Int }
+
+// Whether the places are what they're said to be, with only trustworthy readings up to the last.
+spec fn Places.fit(self, history: [Sample]) -> Bool {
+  0 <= @opening <= @run <= @last < history.size
+    and (every i in 0..=@last { history[i].reading is :trusted(_) })
+    and (every i in @run..=@last { history[i].reading == history[@last].reading })
+    and (@run == 0 or history[@run - 1].reading != history[@last].reading)
+    and history[@opening].reading == :trusted(:open)
+    and (@opening == 0 or any i in 0..@opening { history[i].reading == :trusted(:closed) })
+    and if history[@last].reading == :trusted(:open) {
+      every i in @opening..=@last { history[i].reading != :trusted(:closed) }
+    }
+}
+
+// Whether the readings show this outcome, and none that comes before it in the order of outcomes.
+spec fn is_shown(
+  outcome: Outcome,
+  history: [Sample],
+  places: Places,
+  timing: Timing,
+  limits: Limits,
+) -> Bool {
+  if not places.fit(history) { return false }
+  last = history[places.last]
+  unchanged_for = last.time - history[places.run].time
+  if last.reading == :trusted(:closed) and unchanged_for >= limits.reset {
+    outcome is :restored | :restored_automatically
+  } else if last.reading == :trusted(:moving) and unchanged_for >= timing.stall_limit {
+    outcome == :stalled
+  } else if last.reading == :trusted(:open)
+      and last.time - history[places.opening].time > limits.reclose_window {
+    outcome == if places.opening > 0 { Outcome.locked_out } else { Outcome.stayed_open }
+  } else {
+    outcome is :unfinished(state) and last.reading == :trusted(state)
+  }
+}
+
+// `history` is a breaker's readings from an opening on. Whatever they are, the trip's outcome is
+// one that they show, with no doubtful reading from that opening to the trip's last scan. The trip
+// stops short of the history only where its breaker has held, or before a doubtful reading. And
+// it's restored automatically only if none of its closings was other than a reclosure.
+pub fn is_borne_out_by_the_readings(
+  opened: Breaker,
+  start: Start,
+  history: [Sample],
+  is_gap_next: Bool,
+  timing: Timing,
+  limits: Limits,
+) -> ProofOnly<Bool> {
+  require history.size > 0, history[0] == Sample { reading: :trusted(:open), time: start.time }
+  require opened.reading == :trusted(:open), opened.since == start.time
+  proved require every i in 1..history.size { history[i - 1].time <= history[i].time }
+  claim result
+
+  var breaker = copy opened, trip = Trip(start)
+  spec var places = Places { last: 0, opening: 0, run: 0 }
+  spec var has_other_closing = false
+  for at in 1..history.size {
+    invariant places.fit(history) and places.last < at
+    invariant history[places.last].time <= history[at - 1].time
+    invariant trip.is_at(history, places, timing) and trip.is_all_automatic != has_other_closing
+    invariant if trip.loss is some(loss) {
+      places.last + 1 < at
+        and history[places.last + 1].reading == :doubtful(loss.fault)
+        and loss.last_seen == history[places.last].time
+        and not (trip.state == :closed and loss.last_seen - trip.since >= limits.reset)
+    } else {
+      places.last == at - 1 or trip.has_held(history[places.last].time, limits.reset)
+    }
+
+    invariant trip.is_over(history[at - 1].time, limits.reset) or trip.agrees_with(breaker)
+    invariant if not trip.has_closed {
+      every i in places.opening..=places.last { history[i].reading != :trusted(:closed) }
+    } else {
+      any i in 0..=places.last { history[i].reading == :trusted(:closed) }
+    }
+
+    (previous, now) = (history[at - 1].time, history[at].time)
+    if trip.is_over(previous, limits.reset) { continue }
+    change = breaker.observe(history[at].reading, previous, now, timing)
+    stall = breaker.check_stall(now, timing.stall_limit)
+    if (change else stall) is some(event) { trip.follow(event, previous, now) }
+
+    spec has_other_closing = has_other_closing or change == :closed
+    spec places = if change is some(:lost(_)) {
+      places
+    } else {
+      Places {
+        last: at,
+        opening: if change == :opened { at } else { places.opening },
+        run: if change is none { places.run } else { at },
+      }
+    }
+  }
+
+  _summary = trip.summary(history[history.size - 1].time, is_gap_next, limits)
+  spec next = history.get(places.last + 1)
+  proof_only(
+    is_shown(_summary.outcome, history, places, timing, limits) and match _summary.outcome {
+      :restored_automatically => not has_other_closing and _summary.interruption is none
+      :restored => has_other_closing and _summary.interruption is none
+      else => match _summary.interruption {
+        some(:doubt(fault)) => next?.reading == :doubtful(fault)
+        some(:gap) => next is none and is_gap_next
+        none => next is none and not is_gap_next
+      }
+    }
+  )
+}
+
+spec fn Trip.is_at(self, history: [Sample], places: Places, timing: Timing) -> Bool {
+  places.fit(history)
+    and history[places.last].reading == :trusted(@state)
+    and @since == history[places.run].time
+    and @latest_opening == history[places.opening].time
+    and @openings >= 1
+    and (@openings > 1) == (places.opening > 0)
+    and @is_stalled
+      == (@state == :moving and history[places.last].time - @since >= timing.stall_limit)
+}
+
+spec fn Trip.agrees_with(self, breaker: Breaker) -> Bool {
+  breaker.reading == :trusted(@state)
+    and breaker.since == @since
+    and breaker.is_stalled == @is_stalled
+    and breaker.rested == if @has_closed { State.closed } else { State.open }
 }
