@@ -109,7 +109,7 @@ pub proof fn reading_is_its_own(known: [u8], statuses: [u8], b: Size, before: Re
   claim reading_in(differences(known, statuses), b, before) == reading_of(statuses[b] % 16)
 }
 
-spec fn is_ascending(entries: [Entry]) -> Bool {
+pub spec fn is_ascending(entries: [Entry]) -> Bool {
   every j in 0..entries.size {
     every i in 0..j { entries[i].breaker < entries[j].breaker }
   }

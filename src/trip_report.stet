@@ -46,6 +46,13 @@ pub TripReport is Printer {
 
   // Prints any gap before this scan, and the trips whose turn has come.
   fn add(edit self, scan: Scan, edit out: Output) {
+    // The trips are given just the events that the timeline found in this scan.
+    claim if succeeds { Timeline.add.calls.size == 1 and TripLog.add.calls.size == 1 }
+    claim before Timeline.add(_, given) { given == scan }
+    claim before TripLog.add(_, given) {
+      any Timeline.add returned step { given == step }
+    }
+
     step = @timeline.add(scan)
     @totals.scans += 1
     if step.after is none { out.text.add("TRIPS\n") }
@@ -62,6 +69,8 @@ pub TripReport is Printer {
 
   // Prints the trips that are left, and all that follows them.
   fn finish(edit self, damage: Damage?, edit out: Output) {
+    claim if succeeds and @timeline.latest is not none { @log.waiting.is_empty() }
+
     latest = @timeline.latest else return
     @print_trips(:end, edit out)
     if @totals.trips == 0 { out.text.add(none_seen) }
@@ -75,6 +84,17 @@ pub TripReport is Printer {
 const none_seen = "None seen.\n"
 
 fn TripReport.print_trips(edit self, sequel: Sequel, edit out: Output) {
+  // Each trip that's handed out gets a line, and a gap or the recording's end leaves none behind.
+  claim before add_trip(_, _, _, printed) {
+    last TripLog.next returned some(summary) and summary == printed
+  }
+
+  claim if succeeds {
+    add_trip.calls.size == (old @log).waiting.size - @log.waiting.size
+  }
+
+  claim if succeeds and sequel != :unknown { @log.waiting.is_empty() }
+
   while @log.next(sequel) is some(summary) {
     @totals.count(summary.outcome)
     add_trip(edit out.text, edit @stamper, @names, summary)
@@ -94,6 +114,8 @@ table outcome_text(outcome: Outcome) -> Str {
 }
 
 fn add_trip(edit text: Text, edit stamper: Stamper, names: Names, summary: Summary) {
+  claim if summary.start.is_order_unknown { text.ends_with(" (order unknown)\n") }
+
   began = stamper.stamp(summary.start.time)
   text.add("  {began.text()}")
   add_name(edit text, names, summary.start.breaker)
