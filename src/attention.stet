@@ -1,7 +1,7 @@
 // Decides which breakers need attention at the end of a recording.
 import ./breaker { Breaker }
 import ./status { Reading }
-import ./timeline { Step }
+import ./timeline { Entry, Step, is_ascending }
 
 // What has to be remembered of all of one breaker's readings.
 pub type Record {
@@ -10,7 +10,39 @@ pub type Record {
   may_be_spare: Bool = true,
 }
 
-pub fn Record.new() -> Record { Record {} }
+// A breaker's reading in one scan, and whether that scan was the first to show a stall.
+pub data Look { reading: Reading, has_stalled: Bool }
+
+// Whether this is the record of a breaker with this history.
+pub spec fn Record.sums_up(self, history: [Look]) -> Bool {
+  @stalls == history.count(look => look.has_stalled)
+    and @may_be_spare == every look in history {
+      look.reading is :doubtful(_) or look.reading == :trusted(:open)
+    }
+}
+
+// Whether this is the `earlier` record, with one more scan.
+pub spec fn Record.follows(self, earlier: Record, look: Look) -> Bool {
+  @stalls == earlier.stalls + (if look.has_stalled { 1 } else { 0 })
+    and @may_be_spare == (earlier.may_be_spare and look.reading is :doubtful(_) | :trusted(:open))
+}
+
+// Whether the record has taken this reading into account.
+pub spec fn Record.has_noted(self, reading: Reading) -> Bool {
+  not @may_be_spare or reading is :doubtful(_) | :trusted(:open)
+}
+
+// A record that follows each scan is the record of the whole history.
+pub proof fn stays_true(earlier: Record, history: [Look], later: Record, look: Look) {
+  require earlier.sums_up(history), later.follows(earlier, look)
+  claim later.sums_up(history + [look])
+}
+
+pub fn Record.new() -> Record {
+  claim result.sums_up([])
+
+  Record {}
+}
 
 fn Record.note(edit self, reading: Reading) {
   if reading is :trusted(:closed | :moving) { @may_be_spare = false }
@@ -18,6 +50,18 @@ fn Record.note(edit self, reading: Reading) {
 
 // `last` is the breaker's reading in the last scan.
 pub fn Record.needs_attention(self, last: Reading) -> Bool {
+  // Whatever its history, a breaker is left off the list just if it has never stalled, and is now
+  // closed, or else is open and has never been seen otherwise.
+  claim every history: List<Look> {
+    if @sums_up(history) {
+      result
+        != (history.all(look => not look.has_stalled)
+          and (last == :trusted(:closed)
+            or (last == :trusted(:open)
+              and history.all(look => look.reading is not :trusted(:closed | :moving)))))
+    }
+  }
+
   @stalls > 0 or match last {
     :doubtful(_) | :trusted(:moving) => true
     :trusted(:open) => not @may_be_spare
@@ -25,14 +69,55 @@ pub fn Record.needs_attention(self, last: Reading) -> Bool {
   }
 }
 
+spec fn has_stall(entries: [Entry], b: Int) -> Bool {
+  any entry in entries { entry.breaker == b and entry.event is :stalled(_) }
+}
+
 // Brings each breaker's record up to a scan. `breakers` are the timeline's, after that scan.
 pub fn update(edit records: [Record], breakers: [Breaker], step: Step) {
-  // A breaker that's at rest in the first scan has no event. Every later change is one.
-  if step.after is none {
-    for index, breaker in breakers { records[index].note(breaker.reading) }
+  require records.size == breakers.size
+  proved require is_ascending(step.entries)
+  proved require step.after is none or every b, record in records {
+    record.has_noted(breakers[b].reading) or any entry in step.entries { entry.breaker == b }
   }
 
-  for entry in step.entries {
+  claim every b, record in records {
+    record.follows((old records)[b], Look {
+      reading: breakers[b].reading,
+      has_stalled: has_stall(step.entries, b),
+    })
+  }
+
+  // A breaker that's at rest in the first scan has no event. Every later change is one.
+  if step.after is none {
+    for index, breaker in breakers {
+      invariant every b in 0..index {
+        records[b].follows((old records)[b], Look {
+          reading: breakers[b].reading,
+          has_stalled: false,
+        })
+      }
+
+      invariant every b in index..records.size { records[b] == (old records)[b] }
+
+      records[index].note(breaker.reading)
+    }
+  }
+
+  for index, entry in step.entries {
+    invariant every b, record in records {
+      if step.after is none or any done in step.entries[..index] { done.breaker == b } {
+        look = Look {
+          reading: breakers[b].reading,
+          has_stalled: has_stall(step.entries[..index], b),
+        }
+
+        record.follows((old records)[b], look)
+      } else {
+        record == (old records)[b]
+      }
+    }
+
     edit record = records[entry.breaker]
     record.note(breakers[entry.breaker].reading)
     if entry.event is :stalled(_) { record.stalls += 1 }

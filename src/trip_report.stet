@@ -1,5 +1,5 @@
 // The short account: a line for each trip, the breakers that need attention, and the totals.
-import ./attention { Record }
+import ./attention { Look, Record }
 import ./breaker { Timing }
 import ./changes { Change }
 import ./names { Names }
@@ -28,8 +28,13 @@ pub type TripReport {
   totals: Totals = Totals {},
   stamper: Stamper = Stamper(),
 }
+  claim @timeline.latest is none
+    or (@records.size == @timeline.breakers.size
+      and every b, record in @records { record.has_noted(@timeline.breakers[b].reading) })
 
 pub fn TripReport.new(take names: Names, timing: Timing, reset: Duration) -> TripReport {
+  claim every record in result.records { record.sums_up([]) }
+
   log = TripLog(names.count(), Limits { reset, reclose_window: timing.reclose_window })
   records = List.filled(names.count(), Record())
   TripReport { names, timeline: Timeline(timing), log, records }
@@ -53,7 +58,21 @@ pub TripReport is Printer {
       any Timeline.add returned step { given == step }
     }
 
+    // Each breaker's record takes in its reading in this scan, and any new stall.
+    claim if succeeds {
+      every b, breaker in @timeline.breakers {
+        was_stalled = (old @timeline).breakers.get(b)?.is_stalled else false
+        look = Look {
+          reading: breaker.reading,
+          has_stalled: breaker.is_stalled and not was_stalled,
+        }
+
+        @records[b].follows((old @records)[b], look)
+      }
+    }
+
     step = @timeline.add(scan)
+    attention.update(edit @records, @timeline.breakers, step)
     @totals.scans += 1
     if step.after is none { out.text.add("TRIPS\n") }
     if step.follows_gap {
@@ -63,13 +82,14 @@ pub TripReport is Printer {
     }
 
     @log.add(step)
-    attention.update(edit @records, @timeline.breakers, step)
     @print_trips(:unknown, edit out)
   }
 
   // Prints the trips that are left, and all that follows them.
   fn finish(edit self, damage: Damage?, edit out: Output) {
-    claim if succeeds and @timeline.latest is not none { @log.waiting.is_empty() }
+    claim if succeeds and @timeline.latest is not none {
+      @log.waiting.is_empty() and TripReport.print_attention returned _
+    }
 
     latest = @timeline.latest else return
     @print_trips(:end, edit out)
@@ -132,10 +152,32 @@ fn add_trip(edit text: Text, edit stamper: Stamper, names: Names, summary: Summa
   text.push('\n')
 }
 
+spec fn TripReport.is_listed(self, b: Int) -> Bool {
+  @records.get(b) is some(record)
+    and @timeline.breakers.get(b) is some(breaker)
+    and record.needs_attention(breaker.reading)
+}
+
+spec fn TripReport.listed_before(self, end: Int) -> Int {
+  if end <= 0 { return 0 }
+  @listed_before(end - 1) + if @is_listed(end - 1) { 1 } else { 0 }
+}
+
 fn TripReport.print_attention(edit self, latest: Moment, edit out: Output) {
+  // The breakers that get a line are just those that need attention, in the order of the names.
+  claim before add_name(_, _, index) {
+    (old self).is_listed(index) and add_name.calls.size == (old self).listed_before(index)
+  }
+
+  claim if succeeds {
+    add_name.calls.size == (old self).listed_before((old @timeline).breakers.size)
+  }
+
   stamp = @stamper.stamp(latest)
   out.text.add("\nNEEDS ATTENTION, as of {stamp.text()}\n")
   for index, breaker in @timeline.breakers {
+    invariant add_name.calls.size == (old self).listed_before(index)
+
     record = @records[index]
     if not record.needs_attention(breaker.reading) { continue }
     @totals.needing_attention += 1
