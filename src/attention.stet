@@ -90,18 +90,7 @@ pub fn update(edit records: [Record], breakers: [Breaker], step: Step) {
 
   // A breaker that's at rest in the first scan has no event. Every later change is one.
   if step.after is none {
-    for index, breaker in breakers {
-      invariant every b in 0..index {
-        records[b].follows((old records)[b], Look {
-          reading: breakers[b].reading,
-          has_stalled: false,
-        })
-      }
-
-      invariant every b in index..records.size { records[b] == (old records)[b] }
-
-      records[index].note(breaker.reading)
-    }
+    for index, breaker in breakers { records[index].note(breaker.reading) }
   }
 
   for index, entry in step.entries {

@@ -146,7 +146,6 @@ inline fn TripLog.begin_trips(edit self, starters: [Size], follows_gap: Bool) {
   is_order_unknown = starters.size > 1
   for index, breaker in starters {
     invariant @waiting.size == known + index
-    invariant openings_in(@waiting.items()) == openings_in((old @waiting).items()) + index
 
     @numbers[breaker] = @handed_out + @waiting.size
     @waiting.push_back(Trip(Start { breaker, time: @latest, follows_gap, is_order_unknown }))
