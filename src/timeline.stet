@@ -120,7 +120,8 @@ spec fn has_entry(entries: [Entry], b: Int, event: Event?) -> Bool {
   event is none or any entry in entries { entry.breaker == b and entry.event == event }
 }
 
-pub fn Timeline.add(edit self, scan: Scan) -> Step {
+// This and its two loops are inlined, so that a quiet scan costs no call in either command.
+pub inline fn Timeline.add(edit self, scan: Scan) -> Step {
   require (@latest else scan.time) <= scan.time
   proved require is_in_order(scan.changes)
 
@@ -238,7 +239,7 @@ fn start_breakers(
   entries
 }
 
-fn observe_changes(
+inline fn observe_changes(
   edit breakers: List<Breaker>,
   edit movements: Deque<Movement>,
   changes: [Change],
@@ -269,7 +270,7 @@ fn observe_changes(
   entries
 }
 
-fn find_stalls(
+inline fn find_stalls(
   edit breakers: List<Breaker>,
   edit movements: Deque<Movement>,
   now: Moment,
