@@ -1,11 +1,13 @@
 # Breaker Event Reconstruction
 
 `breakers` reads a recording of substation status scans, finds the few bytes that changed, and prints
-what each circuit breaker did: a timeline, and each one's last trustworthy state.
+what each circuit breaker did: a timeline, and each one's last trustworthy state. It can also sum up each
+trip, and list the breakers that need attention.
 
     stet build -o tmp/breakers
     tmp/breakers replay examples/storm.txt -o tmp/storm.scans   # make a recording of a storm
     tmp/breakers report tmp/storm.scans
+    tmp/breakers trips tmp/storm.scans
     tmp/breakers changes tmp/storm.scans
 
 The report begins like this, and [examples/storm.report](examples/storm.report) has all of it.
@@ -24,6 +26,7 @@ The report begins like this, and [examples/storm.report](examples/storm.report) 
 | Command | What it does |
 |-|-|
 | `report SCANS` | Prints the account. A movement has stalled once it has lasted for `--stall` (1s), and a closing within `--reclose` (15s) of an opening is automatic. More than `--gap` (10s) between two scans is a gap. |
+| `trips SCANS` | Prints a line for each trip, and the breakers that need attention. It has the options of `report`, and a breaker has held once it has stayed closed for `--reset` (30s). |
 | `changes SCANS` | Lists every scan's changed bits as text, in the form of [examples/storm.txt](examples/storm.txt). |
 | `replay CHANGES -o SCANS` | Turns such a list back into scans. Its first scan names the breakers. |
 
@@ -43,6 +46,34 @@ the time for a stall.
 
 What's done and undone within a gap can't be seen, so a state's "since" may reach back over one.
 
+## Trips
+    TRIPS
+      2027-01-07T09:00:01.000Z  ALDER-1  2 openings, seen open for 19.5s: LOCKED OUT
+
+    NEEDS ATTENTION, as of 2027-01-07T09:00:21.000Z
+      ALDER-1  open since 2027-01-07T09:00:02.000Z
+
+A trip begins at an OPENED of a breaker that has none under way, and takes in its later openings and closings.
+Its last scan is the first to show that the breaker has held, or else the last before a gap, before a reading
+that can't be trusted, or of the recording. "Seen open" adds up the time from each opening to its closing, or
+to that scan if it has none.
+
+| In the trip's last scan, the breaker | Outcome |
+|-|-|
+| has held | `restored automatically` if every closing was RECLOSED, and else `restored` |
+| is moving, and has stalled | `STALLED` |
+| reads open, more than `--reclose` after its latest opening | `LOCKED OUT` after several openings, and else `STAYED OPEN` |
+| is in any other state | `unfinished, last seen open`, or `closed` or `moving` |
+
+A trip that was cut short goes on with `, then a gap`, `, then COMMUNICATION LOST` or `, then READING
+CONTRADICTORY`. Its line ends with `(began in a gap)` if its first scan follows one, and `(order unknown)` if
+another trip began in that scan. The lines are in the order of their first scans, with each gap's line in its
+place.
+
+A breaker needs attention if it has ever stalled, or if in the last scan it's moving, can't be trusted, or is
+open. The exception is a spare, which is an open breaker whose every trustworthy reading said open. Each line
+has the breaker's last trustworthy state, and the number of its stalls if it had any.
+
 ## Speed
 Every core reads its own part of a file, and compares it 64 bytes at a time. The scans aren't kept.
 `STET_CORES=1` limits a run to one core, and a pipe is always read by one.
@@ -50,11 +81,14 @@ Every core reads its own part of a file, and compares it 64 bytes at a time. The
 These times are from a server with four cores, with the file cached and the output sent to a file.
 [bench/storm.py](bench/storm.py) writes the first recording. Just reading it on four cores takes 0.13 s.
 
-| Recording | `report` | `changes` |
-|-|-|-|
-| An hour's storm: 180,000 scans of 20,000 breakers (3.6 GB) | 0.17 s, 5.5 MB | 0.16 s, 5 MB |
-| 1,000 scans of a million breakers, with names in no order (1 GB) | 0.3 s, 78 MB | 0.2 s, 78 MB |
-| 1,000 scans of 20,000 breakers, all noise (20 MB) | 1.2 s, 12 MB | 0.6 s, 9 MB |
+| Recording | `report` | `trips` | `changes` |
+|-|-|-|-|
+| An hour's storm: 180,000 scans of 20,000 breakers (3.6 GB) | 0.17 s, 5.5 MB | 0.17 s, 11 MB | 0.16 s, 5 MB |
+| 1,000 scans of a million breakers, with names in no order (1 GB) | 0.3 s, 78 MB | 0.2 s, 78 MB | 0.2 s, 78 MB |
+| 1,000 scans of 20,000 breakers, all noise (20 MB) | 1.2 s, 12 MB | 0.6 s, 11 MB | 0.6 s, 9 MB |
+
+A trip's line has to wait for those of the trips that began before it. So while one breaker stays open, `trips`
+keeps each later trip, in about 80 bytes, until that one ends.
 
 ## A file of scans
 1. The line `BRKSCAN1`. Lines end with LF.
@@ -107,14 +141,28 @@ Each stage is proved by itself, for the calls that return. The last two lists sa
   state and time. At the end, each breaker's last trustworthy state stands beside its name, with the time
   that it was last seen if it can't be trusted now.
 
+**Summing up the trips** (src/trip.stet, src/trip_log.stet, src/attention.stet, src/trip_report.stet)
+- **Each opening in the timeline is added to exactly one trip.** It goes to the trip that its own breaker has
+  under way, or else begins one. Each trip is handed out once, in the order in which they began, and only when
+  it has ended. Each then gets one line, and none is left over at the end.
+- **A trip's outcome is the one that its breaker's readings show in its last scan,** whatever they are, and
+  they're all trustworthy from its first opening to that scan. It's restored automatically only if none of its
+  closings was CLOSED. **No trip is given an event from after a gap.** The outcome is proved for one breaker by
+  itself, so joining that to the others, and to the gaps, is only tested.
+- A trip is marked "order unknown" exactly if another began in its scan, and its line then ends with that.
+- **The breakers that get a line under NEEDS ATTENTION are exactly those that need it,** each once and in the
+  order of the names. That goes by a record of each breaker, which takes in its reading in every scan and each
+  of its stalls.
+
 ## What's checked as it runs
 A failure of one of these would be a bug, and stops the program.
 - The cores hand in a file's parts in order, and all of them.
 - The timeline gets its scans in the order of their times, and the first lists the breakers in order.
+- A trip that's under way gets no event that could only follow a doubtful reading, or a start that wasn't seen.
 
 ## What's only tested
-Both commands are compared with a plain version, in src/plain.tests, on generated recordings that are
-divided in many ways. The timeline is also compared with a separate model.
+`report`, `trips` and `changes` are compared with a plain version, in src/plain.tests, on generated recordings.
+For `report` and `changes`, those are divided in many ways. The timeline is also compared with a separate model.
 - Joining the stages: the options, the names, giving each core the right file and part, handing each scan to
   the command, and writing out the last of the text.
 - That a sound recording is never refused.
@@ -125,4 +173,6 @@ divided in many ways. The timeline is also compared with a separate model.
   only tested that a loss isn't printed or counted as an opening, and that nothing else stands among a scan's
   lines. That a time is written just as the library writes it.
 - How a gap's length is written, the count of gaps, and that a timeline with one never says "Nothing happened."
+- In `trips`: that a trip ends in the first scan that shows it has held, the time seen open, the words of each
+  line, the gaps' lines and their places, "None seen." and the totals.
 - The `replay` command, which reads a list and writes a file, and so the round trip through text.
