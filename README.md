@@ -143,8 +143,8 @@ Each stage is proved by itself, for the calls that return. The last two lists sa
 
 **Summing up the trips** (src/trip.stet, src/trip_log.stet, src/attention.stet, src/trip_report.stet)
 - **Each opening in the timeline is added to exactly one trip.** It goes to the trip that its own breaker has
-  under way, or else begins one. Each trip is handed out once, in the order in which they began, and only when
-  it has ended. Each then gets one line, and none is left over at the end.
+  under way, or else begins one. Each trip is handed out once, in the order in which they began. Each then
+  gets one line, and none is left over at the end.
 - **A trip's outcome is the one that its breaker's readings show in its last scan,** whatever they are, and
   they're all trustworthy from its first opening to that scan. It's restored automatically only if none of its
   closings was CLOSED. **No trip is given an event from after a gap.** The outcome is proved for one breaker by
@@ -173,6 +173,6 @@ For `report` and `changes`, those are divided in many ways. The timeline is also
   only tested that a loss isn't printed or counted as an opening, and that nothing else stands among a scan's
   lines. That a time is written just as the library writes it.
 - How a gap's length is written, the count of gaps, and that a timeline with one never says "Nothing happened."
-- In `trips`: that a trip ends in the first scan that shows it has held, the time seen open, the words of each
-  line, the gaps' lines and their places, "None seen." and the totals.
+- In `trips`: that a trip ends in just the scan that it should, the time seen open, the words of each line, the
+  gaps' lines and their places, "None seen." and the totals.
 - The `replay` command, which reads a list and writes a file, and so the round trip through text.
