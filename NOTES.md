@@ -1,7 +1,15 @@
 # Notes
 
 ## Open questions
-None.
+- Is this how `trips --first` should show a tie? Its ticket takes "first" and "next" from the order of TRIPS,
+  but within one scan that's only the order of the file's names, and rule 2 forbids passing that off as known.
+  So where several breakers could be the first, or the next, none is singled out, and each gets a line:
+
+      ALDER-1 was among the first to trip, at 2027-01-07T09:00:01.000Z (order unknown)
+      BIRCH-1 was among the first to trip, at 2027-01-07T09:00:01.000Z (order unknown)
+
+  A tie for next reads `was among the next to trip, 200ms later (order unknown)`. Every other recording gets
+  just the ticket's lines.
 
 ## Rules that must always hold
 1. An unreliable reading never counts as a breaker operating.
@@ -19,6 +27,8 @@ None.
 11. No trip is called restored or locked out unless trustworthy readings, with no gap, show that from its
     first opening on.
 12. No breaker that needs attention is left off the list.
+13. Each breaker that's named under FIRST TO TRIP has a trip under TRIPS that began at the time given.
+14. `--first` changes nothing outside its own section.
 
 ## Other rules
 - The bits, the file's layout, and the defaults of 1s for a stall and 15s for a reclosure are as README.md
@@ -61,7 +71,11 @@ None.
 - A breaker that changed unseen to open begins no trip, but needs attention while it's open. A spare that has
   ever read moving or closed, in a trustworthy reading, is no longer taken for a spare.
 - Each gap's line is printed in TRIPS even if there's no trip, and "None seen." then follows the last one.
-- Two trips whose first scans are different, but have the same time, aren't "(order unknown)".
+- Two trips whose first scans are different, but have the same time, aren't "(order unknown)". Under FIRST
+  TO TRIP, the second is "0s later".
+- A tie for first has no line for the next breaker, since that's one of those in the tie.
+- Another trip of the first breaker makes no tie for next, even if it began in the next breaker's scan.
+- Under FIRST TO TRIP, "(began in a gap)" always ends its line, so it follows any "(order unknown)".
 - A count before a noun has commas, as in "1,200 openings", and one in the column of totals has none.
 - Two scans may have the same time, and then the file gives their order. A scan that's older than the one
   before it is damage, and nothing after it is read.
