@@ -30,6 +30,7 @@ fn Thresholds.timing(self) -> Timing {
 
 data Trips {
   reset: Duration = 30s,  // a trip is over once its breaker has stayed closed this long
+  first: Bool,            // name the breaker that tripped first, and the next
 } where reset > 0s, "--reset has to be above 0"
 
 data Replay {
@@ -46,9 +47,13 @@ fn print_report(take input: Input, thresholds: Thresholds) {
   playback.print_scans(input, names.count(), Report(names, thresholds.timing()))
 }
 
-fn print_trips(take input: Input, thresholds: Thresholds, reset: Duration) {
+fn print_trips(take input: Input, thresholds: Thresholds, options: Trips) {
   names = recording.read_names(edit input.reader)
-  playback.print_scans(input, names.count(), TripReport(names, thresholds.timing(), reset))
+  playback.print_scans(
+    input,
+    names.count(),
+    TripReport(names, thresholds.timing(), options.reset, options.first),
+  )
 }
 
 fn print_changes(take input: Input) {
@@ -81,7 +86,7 @@ fn run(command: Command) {
   match command {
     :report(scans, thresholds) => print_report(recording.open(scans.path()), thresholds)
     :trips(scans, thresholds, options) =>
-      print_trips(recording.open(scans.path()), thresholds, options.reset)
+      print_trips(recording.open(scans.path()), thresholds, options)
     :changes(scans) => print_changes(recording.open(scans.path()))
     :replay(list, options) => save_replay(list, options.out.path())
   }

@@ -729,3 +729,241 @@ test "the trips have as many openings as the report counts" (seed: u64) with sce
       .contains("  openings                {openings}\n")
   })
 }
+
+const cascade = """
+  scan 2027-01-07T09:00:00.000Z (order unknown)
+    ALDER-1 closed
+    BIRCH-1 closed
+    CEDAR-1 closed
+    DOGWOOD-12 closed
+    ELM-1 closed
+    TIE-1 open
+  scan 2027-01-07T09:00:00.200Z (order unknown)
+    BIRCH-1 moving
+    CEDAR-1 closed+unreliable
+  scan 2027-01-07T09:00:00.600Z
+    CEDAR-1 open
+  scan 2027-01-07T09:00:01.000Z
+    ELM-1 open
+  scan 2027-01-07T09:00:01.500Z
+    ELM-1 closed
+  scan 2027-01-07T09:00:02.000Z
+  scan 2027-01-07T09:00:02.250Z
+    ALDER-1 open
+  scan 2027-01-07T09:00:03.000Z
+    DOGWOOD-12 open
+  scan 2027-01-07T09:00:04.000Z
+
+  """
+
+test "--first names the first two breakers to trip, and not one that stalled or changed unseen"
+    with scenarios {
+  with_tool(() => {
+    expect trips_in(cascade, "--first") == CommandResult {
+      stdout: """
+        TRIPS
+          2027-01-07T09:00:01.000Z  ELM-1       1 opening, seen open for 500ms: unfinished, last seen closed
+          2027-01-07T09:00:02.250Z  ALDER-1     1 opening, seen open for 1.75s: unfinished, last seen open
+          2027-01-07T09:00:03.000Z  DOGWOOD-12  1 opening, seen open for 1s: unfinished, last seen open
+
+        NEEDS ATTENTION, as of 2027-01-07T09:00:04.000Z
+          ALDER-1     open since 2027-01-07T09:00:02.250Z
+          BIRCH-1     moving since 2027-01-07T09:00:00.200Z, STALLED; 1 stall
+          CEDAR-1     open since 2027-01-07T09:00:00.600Z
+          DOGWOOD-12  open since 2027-01-07T09:00:03.000Z
+
+        FIRST TO TRIP
+          ELM-1 tripped first, at 2027-01-07T09:00:01.000Z
+          ALDER-1 tripped next, 1.25s later
+
+        TOTALS, for 6 breakers in 9 scans
+          trips                   3
+          restored automatically  0
+          locked out              0
+          needing attention       4
+
+        """,
+    }
+  })
+}
+
+test "the other commands refuse --first" with scenarios {
+  command = each("report in", "changes in", "replay - -o scans")
+  with_tool(() => {
+    unknown = run_command("{command} --unheard-of")
+    expect run_command("{command} --first")
+      == CommandResult { exit_code: 2, stderr: unknown.stderr.replace("--unheard-of", "--first") }
+  })
+}
+
+const again = """
+  scan 2027-01-07T09:00:00.000Z (order unknown)
+    ALDER-1 closed
+    BIRCH-1 closed
+  scan 2027-01-07T09:00:01.000Z
+    BIRCH-1 open
+  scan 2027-01-07T09:00:01.500Z
+    BIRCH-1 closed
+  scan 2027-01-07T09:00:07.000Z
+  scan 2027-01-07T09:00:08.000Z
+    BIRCH-1 open
+  scan 2027-01-07T09:00:08.500Z
+    BIRCH-1 closed
+  scan 2027-01-07T09:01:10.000Z
+    ALDER-1 open
+  scan 2027-01-07T09:01:11.000Z
+
+  """
+
+test "--first passes over the first breaker's later trips" with scenarios {
+  with_tool(() => {
+    expect trips_in(again, "--first --reset 5s") == CommandResult {
+      stdout: """
+        TRIPS
+          2027-01-07T09:00:01.000Z  BIRCH-1  1 opening, seen open for 500ms: restored automatically
+          2027-01-07T09:00:08.000Z  BIRCH-1  1 opening, seen open for 500ms: unfinished, last seen closed, then a gap
+        GAP: no scans for 61.5s, between 2027-01-07T09:00:08.500Z and 2027-01-07T09:01:10.000Z
+          2027-01-07T09:01:10.000Z  ALDER-1  1 opening, seen open for 1s: unfinished, last seen open (began in a gap)
+
+        NEEDS ATTENTION, as of 2027-01-07T09:01:11.000Z
+          ALDER-1  open since 2027-01-07T09:01:10.000Z
+
+        FIRST TO TRIP
+          BIRCH-1 tripped first, at 2027-01-07T09:00:01.000Z
+          ALDER-1 tripped next, 69s later (began in a gap)
+
+        TOTALS, for 2 breakers in 8 scans
+          trips                   3
+          restored automatically  1
+          locked out              0
+          needing attention       1
+
+        """,
+    }
+  })
+}
+
+test "--first names nobody in a recording with no trip" with scenarios {
+  file = scan_file(["ALDER-1", "TIE-1"], [(-start_ms, [2, 1]), (100 - start_ms, [2, 1])])
+  with_tool(() => {
+    expect run_command("trips - --first", input: file) == CommandResult {
+      stdout: """
+        TRIPS
+        None seen.
+
+        NEEDS ATTENTION, as of 1970-01-01T00:00:00.100Z
+        None seen.
+
+        FIRST TO TRIP
+        None seen.
+
+        TOTALS, for 2 breakers in 2 scans
+          trips                   0
+          restored automatically  0
+          locked out              0
+          needing attention       0
+
+        """,
+    }
+  })
+}
+
+// BIRCH-1 opens at 100 ms, and `last` is the scan at 120 ms.
+fn birch_opens(last: List<u8>) -> List<u8> {
+  scan_file(
+    ["ALDER-1", "BIRCH-1"],
+    [(-start_ms, [2, 2]), (100 - start_ms, [2, 1]), (120 - start_ms, last)],
+  )
+}
+
+test "--first goes by the sound scans of a damaged recording" with scenarios {
+  with_tool(() => {
+    expect run_command("trips - --first", input: birch_opens([1])) == CommandResult {
+      ..refusal("scan 3 is cut short"),
+      stdout: """
+        TRIPS
+          1970-01-01T00:00:00.100Z  BIRCH-1  1 opening, seen open for 0s: unfinished, last seen open
+
+        INCOMPLETE: scan 3 is cut short. This report stops at scan 2.
+
+        NEEDS ATTENTION, as of 1970-01-01T00:00:00.100Z
+          BIRCH-1  open since 1970-01-01T00:00:00.100Z
+
+        FIRST TO TRIP
+          BIRCH-1 tripped first, at 1970-01-01T00:00:00.100Z
+
+        TOTALS, for 2 breakers in 2 scans
+          trips                   1
+          restored automatically  0
+          locked out              0
+          needing attention       1
+
+        """,
+    }
+  })
+}
+
+test "--first says that the first trip began in a gap" with scenarios {
+  with_tool(() => {
+    expect run_command("trips - --gap 50ms --first", input: birch_opens([1, 1])) == CommandResult {
+      stdout: """
+        TRIPS
+        GAP: no scans for 100ms, between 1970-01-01T00:00:00.000Z and 1970-01-01T00:00:00.100Z
+          1970-01-01T00:00:00.100Z  BIRCH-1  1 opening, seen open for 20ms: unfinished, last seen open (began in a gap)
+          1970-01-01T00:00:00.120Z  ALDER-1  1 opening, seen open for 0s: unfinished, last seen open
+
+        NEEDS ATTENTION, as of 1970-01-01T00:00:00.120Z
+          ALDER-1  open since 1970-01-01T00:00:00.120Z
+          BIRCH-1  open since 1970-01-01T00:00:00.100Z
+
+        FIRST TO TRIP
+          BIRCH-1 tripped first, at 1970-01-01T00:00:00.100Z (began in a gap)
+          ALDER-1 tripped next, 20ms later
+
+        TOTALS, for 2 breakers in 3 scans
+          trips                   2
+          restored automatically  0
+          locked out              0
+          needing attention       2
+
+        """,
+    }
+  })
+}
+
+// The lines under FIRST TO TRIP for the breakers A, B and C, which are closed at the start.
+fn leader_lines(scans: List<(Int, List<u8>)>) -> List<Text> {
+  file = scan_file(["A", "B", "C"], [(0, [2, 2, 2])] + scans)
+  printed = run_command("trips - --first --reset 1ms", input: file).stdout
+  (_, some(rest)) = printed.cut_text("\nFIRST TO TRIP\n") else panic("no section in {printed}")
+  rest.cut_text("\n\n").0.lines().map(line => "{line}")
+}
+
+test "--first singles out none of the breakers that tripped in the same scan" with scenarios {
+  with_tool(() => {
+    expect leader_lines([(100, [1, 2, 1]), (200, [1, 1, 1])]) == [
+      "  A was among the first to trip, at 2027-01-07T09:00:00.100Z (order unknown)",
+      "  C was among the first to trip, at 2027-01-07T09:00:00.100Z (order unknown)",
+    ]
+
+    expect leader_lines([(100, [2, 1, 2]), (60_100, [1, 1, 1])]) == [
+      "  B tripped first, at 2027-01-07T09:00:00.100Z",
+      "  A was among the next to trip, 60s later (order unknown) (began in a gap)",
+      "  C was among the next to trip, 60s later (order unknown) (began in a gap)",
+    ]
+  })
+}
+
+test "--first knows the order of two scans that have the same time" with scenarios {
+  with_tool(() => {
+    expect leader_lines([(100, [2, 2, 1]), (100, [2, 1, 1]), (100, [1, 1, 1])])
+      == ["  C tripped first, at 2027-01-07T09:00:00.100Z", "  B tripped next, 0s later"]
+  })
+}
+
+test "--first knows the next breaker, though the first trips again in its scan" with scenarios {
+  with_tool(() => {
+    expect leader_lines([(100, [1, 2, 2]), (200, [2, 2, 2]), (300, [2, 2, 2]), (400, [1, 1, 2])])
+      == ["  A tripped first, at 2027-01-07T09:00:00.100Z", "  B tripped next, 300ms later"]
+  })
+}

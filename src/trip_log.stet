@@ -152,6 +152,13 @@ inline fn TripLog.begin_trips(edit self, starters: [Size], follows_gap: Bool) {
   }
 }
 
+// The starts of the trips that are waiting, from this place on.
+pub fn TripLog.starts_from(self, place: Size) -> List<Start> {
+  require place <= @waiting.size
+
+  List.filled_by(@waiting.size - place, i => @waiting[place + i].start)
+}
+
 // Hands out the oldest trip that's waiting, unless it may yet go on.
 pub fn TripLog.next(edit self, sequel: Sequel) -> Summary? {
   // A trip leaves only from the front, as its summary, and only once it has ended.

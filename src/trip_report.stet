@@ -2,6 +2,7 @@
 import ./attention { Look, Record }
 import ./breaker { Timing }
 import ./changes { Change }
+import ./leaders { Leaders }
 import ./names { Names }
 import ./output { Output }
 import ./playback { Printer }
@@ -9,7 +10,7 @@ import ./recording { Damage, Scan }
 import ./report { add_gap, add_name, add_state, fault_text }
 import ./stamps { Stamper }
 import ./timeline { Timeline }
-import ./trip { Limits, Outcome, Summary }
+import ./trip { Limits, Outcome, Start, Summary }
 import ./trip_log { Sequel, TripLog }
 
 data Totals {
@@ -25,6 +26,8 @@ pub type TripReport {
   timeline: Timeline,
   log: TripLog,
   records: List<Record>,
+  // This is none unless FIRST TO TRIP was asked for.
+  leaders: Leaders?,
   totals: Totals = Totals {},
   stamper: Stamper = Stamper(),
 }
@@ -32,12 +35,23 @@ pub type TripReport {
     or (@records.size == @timeline.breakers.size
       and every b, record in @records { record.has_noted(@timeline.breakers[b].reading) })
 
-pub fn TripReport.new(take names: Names, timing: Timing, reset: Duration) -> TripReport {
+pub fn TripReport.new(
+  take names: Names,
+  timing: Timing,
+  reset: Duration,
+  shows_first: Bool,
+) -> TripReport {
   claim every record in result.records { record.sums_up([]) }
 
   log = TripLog(names.count(), Limits { reset, reclose_window: timing.reclose_window })
   records = List.filled(names.count(), Record())
-  TripReport { names, timeline: Timeline(timing), log, records }
+  TripReport {
+    names,
+    timeline: Timeline(timing),
+    log,
+    records,
+    leaders: if shows_first { Leaders() } else { none },
+  }
 }
 
 pub TripReport is Printer {
@@ -81,7 +95,9 @@ pub TripReport is Printer {
       out.flush_if_full()
     }
 
+    known = @log.waiting.size
     @log.add(step)
+    if edit @leaders is some(found) { found.add(@log.starts_from(known)) }
     @print_trips(:unknown, edit out)
   }
 
@@ -97,6 +113,7 @@ pub TripReport is Printer {
     if damage is some(found) { out.text.add(report.incomplete_line(found, @totals.scans)) }
 
     @print_attention(latest, edit out)
+    if @leaders is some(found) { print_leaders(edit out, edit @stamper, @names, found) }
     out.text.add(@totals.text(@names.count()))
   }
 }
@@ -192,6 +209,36 @@ fn TripReport.print_attention(edit self, latest: Moment, edit out: Output) {
   }
 
   if @totals.needing_attention == 0 { out.text.add(none_seen) }
+}
+
+fn print_leaders(edit out: Output, edit stamper: Stamper, names: Names, found: Leaders) {
+  out.text.add("\nFIRST TO TRIP\n")
+  leader = found.first.first() else {
+    out.text.add(none_seen)
+    return
+  }
+
+  began = stamper.stamp(leader.time)
+  print_place(edit out, names, found.first, "first", "at {began.text()}")
+  if found.next.first() is some(follower) {
+    print_place(edit out, names, found.next, "next", "{follower.time - leader.time} later")
+  }
+}
+
+// Prints a line for each trip in one place. If there are several, none is singled out.
+fn print_place(edit out: Output, names: Names, starts: [Start], place: Str, when: Str) {
+  words = if starts.size > 1 {
+    "was among the {place} to trip, {when} (order unknown)"
+  } else {
+    "tripped {place}, {when}"
+  }
+
+  for start in starts {
+    out.text.add("  {names.at(start.breaker)} {words}")
+    if start.follows_gap { out.text.add(" (began in a gap)") }
+    out.text.push('\n')
+    out.flush_if_full()
+  }
 }
 
 fn Totals.count(edit self, outcome: Outcome) {
