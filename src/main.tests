@@ -3,6 +3,7 @@ import random
 import server/scenarios {
   CommandResult, check_all_or_nothing, read_file_bytes, run_command, start_command, write_file,
 }
+import time
 import ./helpers { any_recording, any_storm, scan_file, start_ms }
 import ./plain
 
@@ -189,6 +190,8 @@ fn expect_plain_answers(file: [u8]) {
     expect run_command("report -", input: file) == reported
     expect run_command("trips scans") == summed_up
     expect run_command("trips -", input: file) == summed_up
+    expect run_command("trips scans --first")
+      == result_of(plain.trips_of(file, timing, 30s, shows_first: true))
 
     // With this limit, few of the pauses are gaps.
     expect run_command("report scans --gap 24h")
@@ -709,6 +712,8 @@ test "any storm's trips are the plain version's, whatever the limits" (seed: u64
       options = "--stall {stall} --reclose {reclose} --gap {gap} --reset {reset}"
       expect run_command("trips - {options}", input: file)
         == result_of(plain.trips_of(file, timing, reset))
+      expect run_command("trips - --first {options}", input: file)
+        == result_of(plain.trips_of(file, timing, reset, shows_first: true))
     }
   })
 }
@@ -931,12 +936,17 @@ test "--first says that the first trip began in a gap" with scenarios {
   })
 }
 
+// Returns the lines under FIRST TO TRIP, and the text without that section.
+fn cut_section(printed: Str) -> (List<Text>, Text) {
+  (above, some(rest)) = printed.cut_text("\nFIRST TO TRIP\n") else panic("no section in {printed}")
+  (section, some(below)) = rest.cut_text("\n\n") else panic("nothing follows {rest}")
+  (section.lines().map(line => "{line}"), "{above}\n{below}")
+}
+
 // The lines under FIRST TO TRIP for the breakers A, B and C, which are closed at the start.
 fn leader_lines(scans: List<(Int, List<u8>)>) -> List<Text> {
   file = scan_file(["A", "B", "C"], [(0, [2, 2, 2])] + scans)
-  printed = run_command("trips - --first --reset 1ms", input: file).stdout
-  (_, some(rest)) = printed.cut_text("\nFIRST TO TRIP\n") else panic("no section in {printed}")
-  rest.cut_text("\n\n").0.lines().map(line => "{line}")
+  cut_section(run_command("trips - --first --reset 1ms", input: file).stdout).0
 }
 
 test "--first singles out none of the breakers that tripped in the same scan" with scenarios {
@@ -965,5 +975,48 @@ test "--first knows the next breaker, though the first trips again in its scan" 
   with_tool(() => {
     expect leader_lines([(100, [1, 2, 2]), (200, [2, 2, 2]), (300, [2, 2, 2]), (400, [1, 1, 2])])
       == ["  A tripped first, at 2027-01-07T09:00:00.100Z", "  B tripped next, 300ms later"]
+  })
+}
+
+fn start_of(trip: Str) -> Moment {
+  time.parse(trip.words().list()[0]) else panic("no time in {trip}")
+}
+
+test "--first names only trips that are under TRIPS, and changes nothing else" (seed: u64)
+    with scenarios {
+  var rng = random.new(seed)
+  file = any_storm(edit rng)
+  with_tool(() => {
+    (lines, rest) = cut_section(run_command("trips - --first --reset 2s", input: file).stdout)
+    expect run_command("trips - --reset 2s", input: file) == CommandResult { stdout: rest }
+
+    trips = rest.lines().filter(line => line.contains(", seen open for "))
+    expect trips.is_empty() == (lines == ["None seen."])
+    top = trips.first() else return
+    earliest = start_of(top)
+    for line in lines {
+      name = line.words().list()[0]
+      expect trips.any(trip => {
+        began = trip.words().list()[0]
+        trip.words().get(1) == name
+          and (line.contains(", at {began}")
+            or line.contains(", {start_of(trip) - earliest} later"))
+      })
+    }
+  })
+}
+
+test "what --first says of a breaker doesn't depend on the order of the names" (seed: u64)
+    with scenarios {
+  var rng = random.new(seed)
+  scans = List.filled_by(
+    8,
+    i => (i / 2 * 100, List.filled_by(4, _ => u8(if rng.below(4) == 0 { 1 } else { 2 }))),
+  )
+  file = scan_file(["A", "B", "C", "D"], scans)
+  mirrored = scan_file(["D", "C", "B", "A"], scans.map(((ms, bytes)) => (ms, bytes.reversed())))
+  with_tool(() => {
+    expect cut_section(run_command("trips - --first --reset 1ms", input: file).stdout).0.sorted()
+      == cut_section(run_command("trips - --first --reset 1ms", input: mirrored).stdout).0.sorted()
   })
 }

@@ -291,9 +291,29 @@ fn attention_note(history: [Seen]) -> Text? {
   if state == "closed" or (state == "open" and is_spare) { none } else { "" }
 }
 
+// FIRST TO TRIP, for the trips in the order of TRIPS. `scans` is any one breaker's history.
+fn first_to_trip(trips: [PlainTrip], scans: [Seen]) -> Text {
+  top = trips.first() else return "None seen.\n"
+  firsts = trips.filter(trip => trip.scan == top.scan)
+  text = place_lines(firsts, scans, "first", "at {format_ms(scans[top.scan].time)}")
+  others = trips.filter(trip => trip.name != top.name)
+  second = others.first() else return text
+  if second.scan == top.scan { return text }
+  nexts = others.filter(trip => trip.scan == second.scan)
+  text + place_lines(nexts, scans, "next", "{scans[second.scan].time - scans[top.scan].time} later")
+}
+
+fn place_lines(trips: [PlainTrip], scans: [Seen], place: Str, when: Str) -> Text {
+  verb = if trips.size == 1 { "tripped {place}" } else { "was among the {place} to trip" }
+  gap_note = if scans[trips[0].scan].follows_gap { " (began in a gap)" } else { "" }
+  trips
+    .map(trip => "  {trip.name.trim()} {verb}, {when}{order_note(trips.size)}{gap_note}\n")
+    .join("")
+}
+
 // This follows the words of the ticket, and looks at each breaker's whole history by itself. Only
 // the events come from the program's Timeline.
-pub fn trips_of(file: [u8], timing: Timing, reset: Duration) -> Printed {
+pub fn trips_of(file: [u8], timing: Timing, reset: Duration, shows_first: Bool = false) -> Printed {
   contents = contents_of(file)
   last = contents.scans.last() else return Printed { text: "", damage: contents.damage }
   width = min(contents.names.map(name => name.size).max() else 0, 24)
@@ -342,6 +362,10 @@ pub fn trips_of(file: [u8], timing: Timing, reset: Duration) -> Printed {
   }
 
   if listed == 0 { text.add("None seen.\n") }
+  if shows_first {
+    text.add("\nFIRST TO TRIP\n{first_to_trip(trips.sorted_by(trip => trip.scan), histories[0])}")
+  }
+
   text.add("""
 
     TOTALS, for {names.size.with_noun("breaker", "breakers")} in {last.number.with_noun("scan", "scans")}

@@ -75,6 +75,21 @@ tail -n 5 trips | diff expected -
 cat scans | "$PROGRAM" trips - | cmp trips -
 STET_CORES=1 "$PROGRAM" trips scans | cmp trips -
 
+printf '%s\n' 'FIRST TO TRIP' '  B0 tripped first, at 2027-01-07T09:00:00.020Z' '  B7 tripped next, 200ms later' '' > expected
+"$PROGRAM" trips scans --first > first
+sed -n '/^FIRST TO TRIP$/,/^$/p' first | diff expected -
+sed '/^FIRST TO TRIP$/,/^$/d' first | cmp trips -
+
+# All of 100,000 breakers trip in one scan, so they share the first place.
+awk 'BEGIN {
+  for (scan = 0; scan < 2; scan++) {
+    print "scan 2027-01-07T09:00:0" scan ".000Z"
+    for (breaker = 0; breaker < 100000; breaker++) print "  B" breaker (scan ? " open" : " closed")
+  }
+}' | "$PROGRAM" replay - -o blackout
+"$PROGRAM" trips blackout --first > first
+[ "$(grep -c ' was among the first to trip, at 2027-01-07T09:00:01.000Z (order unknown)$' first)" = 100000 ]
+
 "$PROGRAM" trips scans --gap 19ms > trips
 [ "$(grep -c ', then a gap (began in a gap)$' trips)" = 900 ]
 grep '^GAP' gaps > expected
