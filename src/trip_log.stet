@@ -155,6 +155,7 @@ inline fn TripLog.begin_trips(edit self, starters: [Size], follows_gap: Bool) {
 // The starts of the trips that are waiting, from this place on.
 pub fn TripLog.starts_from(self, place: Size) -> List<Start> {
   require place <= @waiting.size
+  claim result == @waiting.items()[place..].map(trip => trip.start)
 
   List.filled_by(@waiting.size - place, i => @waiting[place + i].start)
 }

@@ -72,6 +72,21 @@ pub TripReport is Printer {
       any Timeline.add returned step { given == step }
     }
 
+    // The leaders are given just the trips that this scan added to the log. A gap empties it first.
+    claim if succeeds {
+      Leaders.add.calls.size == if old @leaders is none { 0 } else { 1 }
+    }
+
+    claim before Leaders.add(_, begun) {
+      last TripLog.starts_from returned starts and begun == starts
+    }
+
+    claim before TripLog.starts_from(_, place) {
+      any TripLog.add(_, step) returned _ {
+        place == if step.follows_gap { 0 } else { (old @log).waiting.size }
+      }
+    }
+
     // Each breaker's record takes in its reading in this scan, and any new stall.
     claim if succeeds {
       every b, breaker in @timeline.breakers {
@@ -212,6 +227,23 @@ fn TripReport.print_attention(edit self, latest: Moment, edit out: Output) {
 }
 
 fn print_leaders(edit out: Output, edit stamper: Stamper, names: Names, found: Leaders) {
+  // Each place is printed whole, under its own word, and the first has its trips' time.
+  claim before print_place(_, _, starts, place, when) {
+    if print_place.calls.size == 0 {
+      starts == found.first
+        and place == "first"
+        and starts.first() is some(top)
+        and when.bytes == "at ".bytes + stamps.text_of(top.time)
+    } else {
+      starts == found.next and place == "next"
+    }
+  }
+
+  claim if succeeds {
+    print_place.calls.size
+      == if found.first.is_empty() { 0 } else if found.next.is_empty() { 1 } else { 2 }
+  }
+
   out.text.add("\nFIRST TO TRIP\n")
   leader = found.first.first() else {
     out.text.add(none_seen)
@@ -225,8 +257,29 @@ fn print_leaders(edit out: Output, edit stamper: Stamper, names: Names, found: L
   }
 }
 
+spec fn place_line(names: Names, start: Start, is_shared: Bool, place: Str, when: Str) -> [u8] {
+  words = if is_shared {
+    " was among the ".bytes
+      + place.bytes
+      + " to trip, ".bytes
+      + when.bytes
+      + " (order unknown)".bytes
+  } else {
+    " tripped ".bytes + place.bytes + ", ".bytes + when.bytes
+  }
+
+  ending = if start.follows_gap { " (began in a gap)\n" } else { "\n" }
+  "  ".bytes + names.name_of(start.breaker) + words + ending.bytes
+}
+
 // Prints a line for each trip in one place. If there are several, none is singled out.
 fn print_place(edit out: Output, names: Names, starts: [Start], place: Str, when: Str) {
+  claim if succeeds {
+    out.so_far()
+      == (old out).so_far()
+        + starts.flat_map(start => place_line(names, start, starts.size > 1, place, when))
+  }
+
   words = if starts.size > 1 {
     "was among the {place} to trip, {when} (order unknown)"
   } else {
