@@ -26,7 +26,7 @@ The report begins like this, and [examples/storm.report](examples/storm.report) 
 | Command | What it does |
 |-|-|
 | `report SCANS` | Prints the account. A movement has stalled once it has lasted for `--stall` (1s), and a closing within `--reclose` (15s) of an opening is automatic. More than `--gap` (10s) between two scans is a gap. |
-| `trips SCANS` | Prints a line for each trip, and the breakers that need attention. It has the options of `report`, and a breaker has held once it has stayed closed for `--reset` (30s). |
+| `trips SCANS` | Prints a line for each trip, and the breakers that need attention. It has the options of `report`, and a breaker has held once it has stayed closed for `--reset` (30s). `--first` also names the breaker that tripped first, and the next. |
 | `changes SCANS` | Lists every scan's changed bits as text, in the form of [examples/storm.txt](examples/storm.txt). |
 | `replay CHANGES -o SCANS` | Turns such a list back into scans. Its first scan names the breakers. |
 
@@ -73,6 +73,21 @@ place.
 A breaker needs attention if it has ever stalled, or if in the last scan it's moving, can't be trusted, or is
 open. The exception is a spare, which is an open breaker whose every trustworthy reading said open. Each line
 has the breaker's last trustworthy state, and the number of its stalls if it had any.
+
+`--first` adds a section before the totals. It has the first trip, and the next one of another breaker if there
+is one. A line ends with `(began in a gap)` if its trip did. With no trip at all, it says `None seen.`
+
+    FIRST TO TRIP
+      ALDER-1 tripped first, at 2027-01-07T09:00:01.000Z
+      BIRCH-1 tripped next, 200ms later
+
+Trips that began in the same scan have no known order. So if several breakers could be the first, or the next,
+each gets a line, and a tie for first ends the section.
+
+    FIRST TO TRIP
+      ALDER-1 tripped first, at 2027-01-07T09:00:01.000Z
+      BIRCH-1 was among the next to trip, 200ms later (order unknown)
+      CEDAR-1 was among the next to trip, 200ms later (order unknown)
 
 ## Speed
 Every core reads its own part of a file, and compares it 64 bytes at a time. The scans aren't kept.
@@ -154,6 +169,15 @@ Each stage is proved by itself, for the calls that return. The last two lists sa
   order of the names. That goes by a record of each breaker, which takes in its reading in every scan and each
   of its stalls.
 
+**Naming the first to trip** (src/leaders.stet, src/trip_report.stet)
+- After any history, the first place goes to all the trips of the earliest scan in which any began. If that's
+  just one, the next place goes to all the other breakers' trips of the earliest scan in which any of those
+  began. Each scan's new trips are what's taken in.
+- **No breaker that shares its place is said to have tripped first, or next.** Each trip in a place gets one
+  line, with its breaker's name. That says "among" and "order unknown" exactly if the place is shared, and "began
+  in a gap" exactly if its trip did. The first place has its trips' time. Keeping the places from one scan to
+  the next, and handing them on to be printed, is only tested.
+
 ## What's checked as it runs
 A failure of one of these would be a bug, and stops the program.
 - The cores hand in a file's parts in order, and all of them.
@@ -175,4 +199,6 @@ For `report` and `changes`, those are divided in many ways. The timeline is also
 - How a gap's length is written, the count of gaps, and that a timeline with one never says "Nothing happened."
 - In `trips`: that a trip ends in just the scan that it should, the time seen open, the words of each line, the
   gaps' lines and their places, "None seen." and the totals.
+- With `--first`: that each trip that's named is under TRIPS with the same time, how much later the next one
+  was, the section's heading and place, "None seen.", and that nothing outside the section changes.
 - The `replay` command, which reads a list and writes a file, and so the round trip through text.
