@@ -116,7 +116,8 @@ In a status byte, 0x01 is open, 0x02 closed, 0x04 moving and 0x08 unreliable. Th
 ignored. A reading is trustworthy if exactly one of the first three is set, and unreliable isn't.
 
 ## What's proved
-Each stage is proved by itself, for the calls that return. The last two lists say where the proofs stop.
+Each stage is proved by itself. Joining the stages is only tested, and nothing here proves that a run can't
+crash. The last two lists say where the proofs stop.
 
 **Finding the changes** (src/changes.stet, src/batches.stet, src/playback.stet)
 - The SIMD comparison finds exactly the breakers whose relevant bits differ from the scan before, each
@@ -124,26 +125,25 @@ Each stage is proved by itself, for the calls that return. The last two lists sa
 - The parts that a file is divided into cover each scan once, in order. If the input doesn't change during
   the run, each scan that's read gets its own time and its changes from the scan before it, wherever the
   parts and the reads begin. That goes for a pipe too.
-- The scans of each part are taken once each, in order, and never with a time that goes back. Handing them
-  on to the command is only tested. A pipe that stops inside a scan is a failure.
+- The scans of each part are taken once each, in order, and never with a time that goes back. A pipe that
+  stops inside a scan is a failure.
 
 **Working out the events** (src/breaker.stet, src/timeline.stet)
 - **An unreliable reading never counts as a breaker operating,** and nor does a contradictory one, or the
   reading after either. A breaker opens or closes exactly when a trustworthy reading finds it in the other
-  position, with only trustworthy readings between. A closing is automatic exactly when it's within the
-  window of such an opening, again with only trustworthy readings between, and with no gap just before the
-  scan that first showed the opening.
+  position, with only trustworthy readings between.
 - **No closing is called automatic because of an opening that was first seen just after a gap.** After any
-  history, a breaker that's said to have reclosed was seen closed or moving, just before it opened, no longer
-  ago than the window and the limit for a gap together.
+  other opening, a closing is automatic exactly when it comes within `--reclose`, with only trustworthy
+  readings between. So a breaker that has reclosed was seen closed or moving, just before it opened, no longer
+  ago than `--reclose` and `--gap` together.
 - Every change to an unreliable or a contradictory reading is an event.
 - After any history, a breaker's last trustworthy state and its time are those of its latest trustworthy
   reading. When it's trustworthy again, the event has its new state, and that earlier state and time.
-- A stall is reported in the first scan in which the breaker has been moving for the limit, and only once
+- A stall is reported in the first scan in which the breaker has been moving for `--stall`, and only once
   for each movement. After a reading that can't be trusted, a movement counts as a new one.
 - Each breaker gets its own readings. A scan's events are just those that visiting every breaker in that
   scan would find, each once.
-- A gap is found exactly where a scan comes more than the limit after the one before it.
+- A gap is found exactly where a scan comes more than `--gap` after the one before it.
 
 **Printing them** (src/report.stet, src/change_list.stet)
 - In the report, the text for a scan that follows a gap starts with the gap's line, which has both scans'
@@ -158,25 +158,22 @@ Each stage is proved by itself, for the calls that return. The last two lists sa
 
 **Summing up the trips** (src/trip.stet, src/trip_log.stet, src/attention.stet, src/trip_report.stet)
 - **Each opening in the timeline is added to exactly one trip.** It goes to the trip that its own breaker has
-  under way, or else begins one. Each trip is handed out once, in the order in which they began. Each then
-  gets one line, and none is left over at the end.
-- **A trip's outcome is the one that its breaker's readings show in its last scan,** whatever they are, and
-  they're all trustworthy from its first opening to that scan. It's restored automatically only if none of its
-  closings was CLOSED. **No trip is given an event from after a gap.** The outcome is proved for one breaker by
-  itself, so joining that to the others, and to the gaps, is only tested.
-- A trip is marked "order unknown" exactly if another began in its scan, and its line then ends with that.
-- **The breakers that get a line under NEEDS ATTENTION are exactly those that need it,** each once and in the
-  order of the names. That goes by a record of each breaker, which takes in its reading in every scan and each
-  of its stalls.
+  under way, or else begins one. Each trip is summed up once, in the order in which they began, and none is
+  left over at the end. Printing them under TRIPS is only tested.
+- **A trip's outcome is the one that its breaker's readings show in its last scan,** and they're all
+  trustworthy from its first opening to that scan. It's restored automatically only if every closing was
+  automatic. This is proved for one breaker by itself, and only tested among other breakers and gaps.
+- **No trip goes on through a gap.**
+- A trip counts as tied exactly if another began in its scan. A tied trip's line ends with "(order unknown)".
+- **The breakers that get a line under NEEDS ATTENTION are exactly those that need it,** going by all of their
+  readings and stalls. Each is listed once, in the order of the names.
 
 **Naming the first to trip** (src/leaders.stet, src/trip_report.stet)
-- After any history, the first place goes to all the trips of the earliest scan in which any began. If that's
-  just one, the next place goes to all the other breakers' trips of the earliest scan in which any of those
-  began. Each scan's new trips are what's taken in.
-- **No breaker that shares its place is said to have tripped first, or next.** Each trip in a place gets one
-  line, with its breaker's name. That says "among" and "order unknown" exactly if the place is shared, and "began
-  in a gap" exactly if its trip did. The first place has its trips' time. Keeping the places from one scan to
-  the next, and handing them on to be printed, is only tested.
+- The first trips are all those that began in the earliest scan in which any did. If there's just one, the next
+  trips are found in the same way among the other breakers.
+- **No breaker in a tie is said to have tripped first, or next.** Each first or next trip gets one line, with its
+  breaker's name. That says "among" and "order unknown" exactly if several are first, or next, and "began in a
+  gap" exactly if its trip did. A first trip's line has the time at which it began.
 
 ## What's checked as it runs
 A failure of one of these would be a bug, and stops the program.
@@ -188,7 +185,7 @@ A failure of one of these would be a bug, and stops the program.
 `report`, `trips` and `changes` are compared with a plain version, in src/plain.tests, on generated recordings.
 For `report` and `changes`, those are divided in many ways. The timeline is also compared with a separate model.
 - Joining the stages: the options, the names, giving each core the right file and part, handing each scan to
-  the command, and writing out the last of the text.
+  the command, keeping the first and next trips until they're printed, and writing out the last of the text.
 - That a sound recording is never refused.
 - Counting a file's scans from its size, and so noticing that a file stops inside one. The messages,
   INCOMPLETE and the exit codes for damaged input, a read that fails, and a file that shrinks, grows or is
@@ -197,8 +194,10 @@ For `report` and `changes`, those are divided in many ways. The timeline is also
   only tested that a loss isn't printed or counted as an opening, and that nothing else stands among a scan's
   lines. That a time is written just as the library writes it.
 - How a gap's length is written, the count of gaps, and that a timeline with one never says "Nothing happened."
-- In `trips`: that a trip ends in just the scan that it should, the time seen open, the words of each line, the
-  gaps' lines and their places, "None seen." and the totals.
+- Under TRIPS: that every trip gets one line, with its own breaker, time, count of openings and outcome, and
+  that only a tied trip's line says "(order unknown)".
+- The rest of `trips`: that a trip ends in just the scan that it should, the time seen open, the other words of
+  each line, the gaps' lines and their places, "None seen." and the totals.
 - With `--first`: that each trip that's named is under TRIPS with the same time, how much later the next one
   was, the section's heading and place, "None seen.", and that nothing outside the section changes.
 - The `replay` command, which reads a list and writes a file, and so the round trip through text.
