@@ -30,8 +30,8 @@ Each was seen in the built program, with exit code 0. The worst are first.
      It's the same if both began to move in one scan.
    - A is unreliable at 100 ms and open at 200 ms, and B is open at 300 ms. A isn't mentioned in the section.
    - There's an hour's gap, and B opens in the second scan after it.
-3. **Should a breaker be LOCKED OUT if it had no reclosure for longer than `--reset`?** It's open at 1 s, closed at
-   2, 11, 21 and 31 s, and open at 41, 51 and 61 s. That gives `2 openings, seen open for 21s: LOCKED OUT`, though
+3. **Should a breaker be LOCKED OUT if it opens again more than `--reset` after it reclosed?** It's open at 1 s,
+   closed at 2, 11, 21 and 31 s, and open at 41, 51 and 61 s. That gives `2 openings, seen open for 21s: LOCKED OUT`, though
    39 s lay between the closing and the next opening. No scan showed that it had held. This needs sparse scans.
 4. **Should a lockout still be shown once the breaker is closed by hand?** It's open at 1 s, closed at 2 s, open
    from 3 s, and closed from 70 s to 100 s. That gives `restored`, and `locked out 0`.
