@@ -1020,3 +1020,98 @@ test "what --first says of a breaker doesn't depend on the order of the names" (
       == cut_section(run_command("trips - --first --reset 1ms", input: mirrored).stdout).0.sorted()
   })
 }
+
+// Each scan is its milliseconds since 1970, and its status bytes.
+fn from_1970(names: [Text], scans: [(Int, List<u8>)]) -> List<u8> {
+  scan_file(names, scans.map(((ms, bytes)) => (ms - start_ms, bytes)))
+}
+
+test "a scan in which the recorder stopped, and then went on, opens no breaker" with scenarios {
+  restart = start_ms + 1025
+  file = from_1970(
+    ["A", "B", "C", "D"],
+    [
+      (0, [2, 2, 2, 1]),
+      (20, [2]),
+      (restart, [2, 2, 2, 1]),
+      (restart + 20, [2, 2, 2, 1]),
+      (restart + 40, [2, 2, 2, 1]),
+    ],
+  )
+
+  message = "the time of scan 3 isn't in the years 1970 to 9999"
+  with_tool(() => {
+    write_file("torn", file)
+    expect run_command("trips torn --first") == CommandResult {
+      ..refusal(message),
+      stdout: """
+        TRIPS
+        None seen.
+
+        INCOMPLETE: {message}. This report stops at scan 1.
+
+        NEEDS ATTENTION, as of 1970-01-01T00:00:00.000Z
+        None seen.
+
+        FIRST TO TRIP
+        None seen.
+
+        TOTALS, for 4 breakers in 1 scan
+          trips                   0
+          restored automatically  0
+          locked out              0
+          needing attention       0
+
+        """,
+    }
+
+    expect run_command("changes -", input: file) == CommandResult {
+      ..refusal(message),
+      stdout: """
+        scan 1970-01-01T00:00:00.000Z (order unknown)
+          A closed
+          B closed
+          C closed
+          D open
+        INCOMPLETE: {message}. This list stops at scan 1.
+
+        """,
+    }
+  })
+}
+
+test "a time that one wrong bit puts 50 days ahead makes no gap and no stall" with scenarios {
+  with_tool(() => {
+    write_file("ahead", from_1970(["A"], [(0, [2]), (20, [4]), (40 + (1 << 32), [4]), (60, [1])]))
+    expect run_command("report ahead") == CommandResult {
+      ..refusal("scan 4 is older than the one before it"),
+      stdout: """
+        TIMELINE
+        scan 2, between 1970-01-01T00:00:00.000Z and 1970-01-01T00:00:00.020Z
+          A  began to move from closed
+
+        INCOMPLETE: scan 4 is older than the one before it. This report stops at scan 2.
+
+        LAST TRUSTWORTHY STATES, as of 1970-01-01T00:00:00.020Z
+          A  moving since 1970-01-01T00:00:00.020Z
+
+        TOTALS, for 1 breaker in 2 scans
+          openings                0
+          automatic reclosures    0
+          other closings          0
+          stalled movements       0
+          communication losses    0
+          contradictory readings  0
+
+        """,
+    }
+  })
+}
+
+test "nothing is printed if the second scan's time is refused" with scenarios {
+  command = each("report", "trips", "changes")
+  with_tool(() => {
+    expect run_command("{command} -", input: from_1970(["A"], [(40, [4]), (20, [1]), (60, [1])]))
+      == refusal("scan 2 is older than the one before it")
+  })
+}
