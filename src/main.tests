@@ -1115,3 +1115,29 @@ test "nothing is printed if the second scan's time is refused" with scenarios {
       == refusal("scan 2 is older than the one before it")
   })
 }
+
+fn without_incomplete(printed: Str) -> List<Str> {
+  printed.lines().filter(line => not line.is_empty() and not line.starts_with("INCOMPLETE: "))
+}
+
+test "nothing in an answer comes from the scan before one whose time is refused" (seed: u64)
+    with scenarios {
+  var rng = random.new(seed)
+  names: List<Text> = ["A", "B", "C"]
+  sound =
+    List.filled_by(rng.below(6), i => (500 * i, List.filled_by(3, _ => u8(1) << rng.below(4))))
+  suspect_ms = 3000 + rng.below(20_000)
+  refused_ms = [suspect_ms - 1, -1 - start_ms, 253_402_300_800_000 - start_ms][rng.below(3)]
+  rest = [suspect_ms, refused_ms, 30_000][..2 + rng.below(2)].map(ms => (ms, rng.bytes(3)))
+  file = scan_file(names, sound + rest)
+  with_tool(() => {
+    write_file("scans", file)
+    for command in ["report", "trips --first", "changes"] {
+      expected = run_command("{command} -", input: scan_file(names, sound))
+      result = run_command("{command} scans")
+      expect result.exit_code == 1
+      expect without_incomplete(result.stdout) == without_incomplete(expected.stdout)
+      expect run_command("{command} -", input: file) == result
+    }
+  })
+}

@@ -42,11 +42,13 @@ fn read_scans(bytes: [u8], edit contents: Contents) -> Text? {
     if scan.size < size { return "scan {number} is cut short" }
     ms = scan.load_le64(0)
     if ms >= 253_402_300_800_000 {
+      _ = contents.scans.pop()
       return "the time of scan {number} isn't in the years 1970 to 9999"
     }
 
     moment = Moment.from_ms(Int(ms))
     if contents.scans.last() is some(last) and moment < last.time {
+      _ = contents.scans.pop()
       return "scan {number} is older than the one before it"
     }
 

@@ -46,6 +46,12 @@ fn Player.play(edit self, batch: Batch) {
     batch.times.get(index) == scan.time.ms() and scan.changes == batch.found.of_scan(index)
   }
 
+  // No scan is shown here unless the next one has a time that's accepted.
+  claim before Player<P>.show(_, scan) {
+    batch.times.get(scan.number - old @scan_count) is some(next)
+      and scan.time.ms() <= next < 253_402_300_800_000
+  }
+
   claim if succeeds {
     Player.show.calls.size == batch.times.size and @scan_count == old @scan_count + batch.times.size
   }
