@@ -29,6 +29,7 @@
 12. No breaker that needs attention is left off the list.
 13. Each breaker that's named under FIRST TO TRIP has a trip under TRIPS that began at the time given.
 14. `--first` changes nothing outside its own section.
+15. Nothing in an answer comes from the scan just before one whose time is refused.
 
 ## Other rules
 - The bits, the file's layout, and the defaults of 1s for a stall and 15s for a reclosure are as README.md
@@ -78,7 +79,8 @@
 - Under FIRST TO TRIP, "(began in a gap)" always ends its line, so it follows any "(order unknown)".
 - A count before a noun has commas, as in "1,200 openings", and one in the column of totals has none.
 - Two scans may have the same time, and then the file gives their order. A scan that's older than the one
-  before it is damage, and nothing after it is read.
+  before it is damage, and nothing after it is read. Only a whole scan's time can be refused, so the scan
+  before a cut one is shown, whatever time the cut one has.
 - A file that grows during a run is read as far as it went at the start. If it shrinks, or another
   recording is written over it, that's a read that fails. Another recording is known by the time of its
   first scan, so an edit that keeps that time isn't noticed.

@@ -17,6 +17,14 @@ pub fn Batch.new() -> Batch {
   Batch {}
 }
 
+pub inline fn Batch.changes_of(self, index: Size) -> [Change] {
+  require index < @times.size
+  claim result == @found.of_scan(index)
+
+  start = if index == 0 { 0 } else { @found.ends[index - 1] }
+  @found.changes[start..@found.ends[index]]
+}
+
 // The number in the first 8 bytes of one of `scans`.
 spec fn time_of(scans: [u8], scan_size: Int, index: Int) -> Int {
   at = index * scan_size

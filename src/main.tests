@@ -56,19 +56,22 @@ test "a bad header is refused" with scenarios {
 
 test "the scans before any damage are listed, and then it's reported" with scenarios {
   first = "scan 2027-01-07T09:00:00.000Z\n  A closed\n"
-  out_of_range = "the time of scan 2 isn't in the years 1970 to 9999"
-  (ms, bytes, message) = each<(Int, List<u8>, Str)>(
-    (20, [], "scan 2 is cut short"),
-    (-1, [1], "scan 2 is older than the one before it"),
-    (-1 - start_ms, [1], out_of_range),
-    (253_402_300_800_000 - start_ms, [1], out_of_range),
+  second = "scan 2027-01-07T09:00:00.020Z\n  A open\n"
+  out_of_range = "the time of scan 3 isn't in the years 1970 to 9999"
+  (ms, bytes, message, shown) = each<(Int, List<u8>, Str, Size)>(
+    (40, [], "scan 3 is cut short", 2),
+    (19, [], "scan 3 is cut short", 2),
+    (19, [1], "scan 3 is older than the one before it", 1),
+    (-1 - start_ms, [1], out_of_range, 1),
+    (253_402_300_800_000 - start_ms, [1], out_of_range, 1),
   )
 
+  listed = [first, second][..shown].join("")
   with_tool(() => {
-    expect run_command("changes -", input: scan_file(["A"], [(0, [2]), (ms, bytes)]))
+    expect run_command("changes -", input: scan_file(["A"], [(0, [2]), (20, [1]), (ms, bytes)]))
       == CommandResult {
         ..refusal(message),
-        stdout: "{first}INCOMPLETE: {message}. This list stops at scan 1.\n",
+        stdout: "{listed}INCOMPLETE: {message}. This list stops at scan {shown}.\n",
       }
   })
 }

@@ -20,78 +20,163 @@ pub trait Printer {
   finish(edit self, damage: Damage?, edit out: Output) fails io.Error
 }
 
+// The last scan of `batch`. A damaged scan often shows only in the time of the next one, so it's
+// held back until that has been checked.
+data Held { batch: Batch, time: Moment } where batch.times.size > 0
+
 type Player<P: Printer> {
   printer: P,
   out: Output = Output(),
-  scan_count: Int = 0,
+  shown_count: Int = 0,
+  shown_time: Moment = Moment.epoch(),
   first_time: Moment = Moment.epoch(),
-  latest: Moment = Moment.epoch(),
+  held: Held? = none,
 }
+  claim @shown_time >= Moment.epoch()
+  claim if @held is some(held) { held.time >= @shown_time }
+
+// These two go by all the scans that have been taken, including one that's held back.
+fn Player.scan_count(self) -> Int {
+  @shown_count + if @held is none { 0 } else { 1 }
+}
+
+fn Player.latest(self) -> Moment { @held?.time else @shown_time }
 
 // Passes the next scan to the command.
 inline fn Player.show(edit self, scan: Scan) {
   // The scans come one at a time, and never with a time that goes back.
-  proved require scan.number == @scan_count + 1 and scan.time >= @latest
+  proved require @held is none and scan.number == @shown_count + 1 and scan.time >= @shown_time
   proved require is_in_order(scan.changes)
-  claim if succeeds { @scan_count == scan.number and @latest == scan.time }
+  claim if succeeds { @shown_count == scan.number and @shown_time == scan.time }
 
   @printer.add(scan, edit @out)
-  (@scan_count, @latest) = (scan.number, scan.time)
+  (@shown_count, @shown_time) = (scan.number, scan.time)
 }
 
-fn Player.play(edit self, batch: Batch) {
-  // Each scan of the batch is shown once, in order, with its own time and changes.
+// Whether this is the scan that's held back, with its own number, time and changes.
+spec fn Player.is_holding(self, scan: Scan) -> Bool {
+  @held is some(held)
+    and scan.number == @shown_count + 1
+    and scan.time == held.time
+    and scan.changes == held.batch.found.of_scan(held.batch.times.size - 1)
+}
+
+fn Player.show_held(edit self) {
+  claim before Player<P>.show(_, scan) { (old self).is_holding(scan) }
+  claim if succeeds { @held is none and @shown_count == (old self).scan_count() }
+
+  Held { batch, time } = @held.take() else return
+  @show(Scan { number: @shown_count + 1, time, changes: batch.changes_of(batch.times.size - 1) })
+}
+
+// Counts the times before the first that goes back or is out of range.
+fn count_accepted(times: [Int], latest: Moment) -> Size {
+  claim result <= times.size and every i in 0..result { is_accepted(times, i, latest) }
+  claim not is_accepted(times, result, latest)
+
+  var previous = latest
+  for index, ms in times {
+    invariant if index == 0 {
+      previous == latest
+    } else {
+      previous.micros() == 1000 * times[index - 1]
+    }
+
+    time = recording.time_from_ms(ms) else return index
+    if time < previous { return index }
+    previous = time
+  }
+
+  times.size
+}
+
+spec fn is_accepted(times: [Int], index: Int, latest: Moment) -> Bool {
+  times.get(index) is some(ms)
+    and 0 <= ms < 253_402_300_800_000
+    and if index == 0 { Moment.from_ms(ms) >= latest } else { ms >= times[index - 1] }
+}
+
+// Shows the scan that was held back and those of the batch, but holds back the last of them.
+fn Player.play(edit self, take batch: Batch) {
+  spec taken = (old self).scan_count()
+  spec times = (old batch).times
+
+  // Each scan is shown once, in order, with its own time and changes.
   claim before Player<P>.show(_, scan) {
-    index = scan.number - old @scan_count - 1
-    batch.times.get(index) == scan.time.ms() and scan.changes == batch.found.of_scan(index)
+    index = scan.number - taken - 1
+    (old self).is_holding(scan)
+      or (times.get(index) == scan.time.ms() and scan.changes == (old batch).found.of_scan(index))
   }
 
   // No scan is shown here unless the next one has a time that's accepted.
   claim before Player<P>.show(_, scan) {
-    batch.times.get(scan.number - old @scan_count) is some(next)
-      and scan.time.ms() <= next < 253_402_300_800_000
+    times.get(scan.number - taken) is some(next) and scan.time.ms() <= next < 253_402_300_800_000
   }
 
   claim if succeeds {
-    Player.show.calls.size == batch.times.size and @scan_count == old @scan_count + batch.times.size
+    Player.show.calls.size == @shown_count - old @shown_count
+      and @scan_count() == taken + times.size
   }
 
-  @printer.prefetch(batch.found.changes)
-  var start: Size = 0
-  for index, ms in batch.times {
-    invariant @scan_count == old @scan_count + index and start == batch.found.start_of(index)
+  claim if succeeds and times.last() is some(ms) {
+    @held is some(held) and held.batch == old batch and held.time.ms() == ms
+  }
 
-    number = @scan_count + 1
-    time = recording.time_from_ms(ms)
-      else fail @stop("the time of scan {number} isn't in the years 1970 to 9999")
+  if batch.times.is_empty() { return }
+  accepted = count_accepted(batch.times, @latest())
+  refused_number = @scan_count() + accepted + 1
+  if accepted > 0 {
+    @show_held()
+    @printer.prefetch(batch.found.changes)
+    for index in 0..accepted - 1 {
+      invariant @held is none and @shown_count == taken + index
+      invariant @shown_time.ms() <= batch.times[index]
 
-    if time < @latest { fail @stop("scan {number} is older than the one before it") }
-    end = batch.found.ends[index]
-    @show(Scan { number, time, changes: batch.found.changes[start..end] })
-    start = end
+      time = Moment.from_ms(batch.times[index])
+      @show(Scan { number: @shown_count + 1, time, changes: batch.changes_of(index) })
+    }
+  }
+
+  if batch.times.get(accepted) is some(ms) { fail @refuse(refused_number, ms) }
+  @held = Held { time: Moment.from_ms(batch.times[accepted - 1]), batch }
+}
+
+// Stops at a scan whose time isn't accepted, and leaves out the one before it.
+fn Player.refuse(edit self, number: Int, ms: Int) -> Damage {
+  @held = none
+  if recording.time_from_ms(ms) is none {
+    @stop("the time of scan {number} isn't in the years 1970 to 9999")
+  } else {
+    @stop("scan {number} is older than the one before it")
   }
 }
 
 // A recorder may well fail in a disturbance, so the scans before any damage still get their ending.
 fn Player.stop(edit self, message: Str) -> Damage {
+  claim if succeeds { @shown_count == (old self).scan_count() }
+
   damage = Damage { message }
-  if @scan_count > 0 { @printer.finish(damage, edit @out) }
+  @show_held()
+  if @shown_count > 0 { @printer.finish(damage, edit @out) }
   @out.flush()
   damage
 }
 
 // So do the scans before a read that fails.
 fn Player.stop_reading(edit self, error: io.Error) -> Unreadable {
-  _ = @stop("scan {@scan_count + 1} couldn't be read")
+  _ = @stop("scan {@scan_count() + 1} couldn't be read")
   Unreadable { error }
 }
 
 // `spare_bytes` is what followed the last whole scan.
 fn Player.finish(edit self, spare_bytes: Int) {
-  claim if succeeds { spare_bytes <= 0 and @scan_count != 0 }
+  claim if succeeds {
+    spare_bytes <= 0 and @shown_count == (old self).scan_count() and @shown_count != 0
+  }
 
-  if spare_bytes > 0 { fail @stop("scan {@scan_count + 1} is cut short") }
-  if @scan_count == 0 { fail @stop("there are no scans") }
+  if spare_bytes > 0 { fail @stop("scan {@scan_count() + 1} is cut short") }
+  if @scan_count() == 0 { fail @stop("there are no scans") }
+  @show_held()
   @printer.finish(none, edit @out)
   @out.flush()
 }
@@ -110,7 +195,7 @@ pub fn print_scans<P: Printer + Owned>(
       and layout.breaker_count == breaker_count
       and every contents: List<u8> {
         if io.holds(stream.name, contents) {
-          layout.is_ready(stream.position(), known, contents, player.scan_count)
+          layout.is_ready(stream.position(), known, contents, player.scan_count())
         }
       }
   }
@@ -118,7 +203,7 @@ pub fn print_scans<P: Printer + Owned>(
   // And so is a file.
   claim before play_file<P>(_, layout, _, _, player) {
     layout == Layout { start: (old input).reader.position(), breaker_count }
-      and player.scan_count == 1
+      and player.scan_count() == 1
   }
 
   Input { reader, file } = take input
@@ -128,11 +213,11 @@ pub fn print_scans<P: Printer + Owned>(
   player.play_first(edit stream, edit known)
   if file is some(opened)
       and stream.size() is some(size)
-      and player.scan_count == 1
+      and player.scan_count() == 1
       and layout.start <= size - scan_size {
     scan_count = (size - layout.start) / scan_size
     player = play_file(opened, layout, scan_count, sizes, player)
-    if player.scan_count != scan_count { panic("the spans should have covered the file") }
+    if player.scan_count() != scan_count { panic("the spans should have covered the file") }
     player.finish((size - layout.start) % scan_size)
   } else {
     player.play_stream(edit stream, edit known, layout)
@@ -141,7 +226,7 @@ pub fn print_scans<P: Printer + Owned>(
 
 // Plays the first scan, if there's a whole one.
 fn Player.play_first(edit self, edit input: io.Reader, edit known: [u8]) {
-  proved require @scan_count == 0 and known == changes.nothing_known(known.size)
+  proved require @scan_count() == 0 and known == changes.nothing_known(known.size)
   claim never uses files except [files.read]
   spec layout = Layout { start: (old input).position(), breaker_count: (old known).size }
 
@@ -153,7 +238,7 @@ fn Player.play_first(edit self, edit input: io.Reader, edit known: [u8]) {
 
   claim every contents: List<u8> {
     if succeeds and io.holds(input.name, contents) {
-      layout.is_ready(input.position(), known, contents, @scan_count)
+      layout.is_ready(input.position(), known, contents, @scan_count())
     }
   }
 
@@ -170,8 +255,7 @@ fn Player.play_first(edit self, edit input: io.Reader, edit known: [u8]) {
   }
 
   @play(batch)
-  @first_time = @latest
-  @out.flush()
+  @first_time = @latest()
   input.skip(scan_size)
 }
 
@@ -201,34 +285,38 @@ fn Player.play_span(
   sizes: Sizes,
 ) {
   // That the cores hand in their spans in order is checked on every call.
-  require first_attempt.span.first == @scan_count
+  require first_attempt.span.first == @scan_count()
   require first_attempt.span.first + first_attempt.batch.times.size <= first_attempt.span.end
   claim never uses files except [files.read]
-  claim if succeeds { @scan_count == (old first_attempt).span.end }
+  claim if succeeds { @scan_count() == (old first_attempt).span.end }
 
   // Each batch goes on from the scan where the last one stopped.
   claim before Player<P>.play(player, batch) {
     every contents: List<u8> {
       if io.holds(file.name, contents)
           and layout.agrees((old first_attempt).batch, contents, (old first_attempt).span.first) {
-        layout.agrees(batch, contents, player.scan_count)
+        layout.agrees(batch, contents, player.scan_count())
       }
     }
   }
 
   var attempt = first_attempt
   while @play_attempt(attempt, file, layout) is some(rest) {
+    invariant attempt.span.first == @scan_count()
+      and attempt.span.end == (old first_attempt).span.end
+    invariant attempt.span.first + attempt.batch.times.size <= attempt.span.end
+
     attempt = batches.read(file, layout, rest, sizes)
   }
 }
 
 // Returns the part of the attempt's span that's still to be read.
-fn Player.play_attempt(edit self, attempt: Attempt, file: io.File, layout: Layout) -> Span? {
+fn Player.play_attempt(edit self, take attempt: Attempt, file: io.File, layout: Layout) -> Span? {
   batches.check_start(file, layout, @first_time) catch error { fail @stop_reading(error) }
   @play(attempt.batch)
   if attempt.error is some(error) { fail @stop_reading(error) }
-  if @scan_count < attempt.span.end {
-    Span { first: @scan_count, end: attempt.span.end }
+  if @scan_count() < attempt.span.end {
+    Span { first: @scan_count(), end: attempt.span.end }
   } else {
     none
   }
@@ -242,8 +330,13 @@ fn Player.play_stream(edit self, edit input: io.Reader, edit known: [u8], _layou
   claim before Player<P>.play(player, batch) {
     every contents: List<u8> {
       if io.holds((old input).name, contents)
-          and _layout.is_ready((old input).position(), old known, contents, old @scan_count) {
-        _layout.agrees(batch, contents, player.scan_count)
+          and _layout.is_ready(
+            (old input).position(),
+            old known,
+            contents,
+            (old self).scan_count(),
+          ) {
+        _layout.agrees(batch, contents, player.scan_count())
       }
     }
   }
@@ -252,8 +345,8 @@ fn Player.play_stream(edit self, edit input: io.Reader, edit known: [u8], _layou
   claim every contents: List<u8> {
     if succeeds
         and io.holds(input.name, contents)
-        and _layout.is_ready((old input).position(), old known, contents, old @scan_count) {
-      _layout.start + @scan_count * (time_size + known.size) >= min(contents.size, input.end)
+        and _layout.is_ready((old input).position(), old known, contents, (old self).scan_count()) {
+      _layout.start + @scan_count() * (time_size + known.size) >= min(contents.size, input.end)
     }
   }
 
@@ -262,8 +355,13 @@ fn Player.play_stream(edit self, edit input: io.Reader, edit known: [u8], _layou
     invariant input.name == (old input).name and input.end == (old input).end
     invariant every contents: List<u8> {
       if io.holds(input.name, contents)
-          and _layout.is_ready((old input).position(), old known, contents, old @scan_count) {
-        _layout.is_ready(input.position(), known, contents, @scan_count)
+          and _layout.is_ready(
+            (old input).position(),
+            old known,
+            contents,
+            (old self).scan_count(),
+          ) {
+        _layout.is_ready(input.position(), known, contents, @scan_count())
       }
     }
 
@@ -275,13 +373,18 @@ fn Player.play_stream(edit self, edit input: io.Reader, edit known: [u8], _layou
     used = batch.add(edit known, input.buffered(), Size.largest())
     prove every contents: List<u8> {
       if io.holds(input.name, contents)
-          and _layout.is_ready((old input).position(), old known, contents, old @scan_count) {
-        _layout.agrees(batch, contents, @scan_count)
+          and _layout.is_ready(
+            (old input).position(),
+            old known,
+            contents,
+            (old self).scan_count(),
+          ) {
+        _layout.agrees(batch, contents, @scan_count())
           and _layout.is_ready(
             input.position() + used,
             known,
             contents,
-            @scan_count + batch.times.size,
+            @scan_count() + batch.times.size,
           )
       }
     } by {
@@ -295,14 +398,14 @@ fn Player.play_stream(edit self, edit input: io.Reader, edit known: [u8], _layou
         used,
         input.position(),
         contents,
-        @scan_count,
+        @scan_count(),
       )
     }
 
     input.skip(used)
     @play(batch)
 
-    // A pipe may keep us waiting, so what it has sent so far is printed first.
+    // A pipe may keep us waiting, so what has been shown so far is printed first.
     @out.flush()
   }
 

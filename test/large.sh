@@ -121,7 +121,8 @@ grep ' B  ' trips | LC_ALL=C sort -cu
 { "$PROGRAM" changes scans || echo $? > code; } | head -c 400000 > /dev/null
 [ "$(cat code)" = 141 ]
 
-# The file gets another start while the output is waiting to be read, as it would in a pager.
+# The file gets another start while the output is waiting to be read, as it would in a pager. By
+# then the first scan and a batch of 838 have been read.
 size=$(wc -c < scans)
 cp scans reused
 { "$PROGRAM" changes reused 2> err || echo $? > code; } | {
@@ -130,14 +131,14 @@ cp scans reused
   tail -n 1 > last
 }
 [ "$(cat code)" = 2 ]
-grep -qx "INCOMPLETE: scan 2 couldn't be read. This list stops at scan 1." last
+grep -qx "INCOMPLETE: scan 840 couldn't be read. This list stops at scan 839." last
 
 # A time that goes back in the middle of the file ends the report there, as it does for a pipe.
 printf '\0\0\0\0\0\0\0\0' | dd of=scans bs=1 seek=$((size - 4000 * 20011)) conv=notrunc 2> /dev/null
 code=0
 "$PROGRAM" report scans > report 2> err || code=$?
 [ "$code" = 1 ]
-grep -q 'INCOMPLETE: scan 6001 is older than the one before it. This report stops at scan 6000' report
+grep -q 'INCOMPLETE: scan 6001 is older than the one before it. This report stops at scan 5999' report
 cat scans | "$PROGRAM" report - 2> err | cmp report -
 
 code=0
