@@ -783,6 +783,8 @@ test "--first names the first two breakers to trip, and not one that stalled or 
         FIRST TO TRIP
           ELM-1 tripped first, at 2027-01-07T09:00:01.000Z
           ALDER-1 tripped next, 1.25s later
+          BIRCH-1 may have gone earlier; see the timeline
+          CEDAR-1 may have gone earlier; see the timeline
 
         TOTALS, for 6 breakers in 9 scans
           trips                   3
@@ -1141,6 +1143,165 @@ test "nothing in an answer comes from the scan before one whose time is refused"
       expect result.exit_code == 1
       expect without_incomplete(result.stdout) == without_incomplete(expected.stdout)
       expect run_command("{command} -", input: file) == result
+    }
+  })
+}
+
+test "--first warns of a breaker that left closed before the first one did" with scenarios {
+  with_tool(() => {
+    expect leader_lines([(100, [4, 2, 2]), (200, [4, 1, 2]), (300, [1, 1, 2])]) == [
+      "  B tripped first, at 2027-01-07T09:00:00.200Z",
+      "  A tripped next, 100ms later",
+      "  A may have gone earlier; see the timeline",
+    ]
+  })
+}
+
+test "--first knows a stir by trustworthy readings alone" with scenarios {
+  file = from_1970(
+    ["A", "B", "C", "D", "E", "F"],
+    [
+      (0, [2, 2, 2, 4, 1, 2]),
+      (20, [4, 2, 10, 1, 4, 9]),
+      (40, [4, 2, 1, 2, 2, 2]),
+      (60, [4, 1, 1, 2, 2, 2]),
+      (80, [1, 1, 1, 2, 2, 2]),
+    ],
+  )
+  with_tool(() => {
+    expect run_command("trips - --first", input: file) == CommandResult {
+      stdout: """
+        TRIPS
+          1970-01-01T00:00:00.060Z  B  1 opening, seen open for 20ms: unfinished, last seen open
+          1970-01-01T00:00:00.080Z  A  1 opening, seen open for 0s: unfinished, last seen open
+
+        NEEDS ATTENTION, as of 1970-01-01T00:00:00.080Z
+          A  open since 1970-01-01T00:00:00.080Z
+          B  open since 1970-01-01T00:00:00.060Z
+          C  open since 1970-01-01T00:00:00.040Z
+
+        FIRST TO TRIP
+          B tripped first, at 1970-01-01T00:00:00.060Z
+          A tripped next, 20ms later
+          A may have gone earlier; see the timeline
+          C may have gone earlier; see the timeline
+          D may have gone earlier; see the timeline
+
+        TOTALS, for 6 breakers in 5 scans
+          trips                   2
+          restored automatically  0
+          locked out              0
+          needing attention       3
+
+        """,
+    }
+  })
+}
+
+test "--first goes by the stir that led to the trip, and not by an earlier one" with scenarios {
+  file = from_1970(
+    ["A", "B", "C"],
+    [
+      (0, [2, 2, 2]),
+      (10, [2, 4, 2]),
+      (20, [2, 2, 2]),
+      (40, [2, 4, 4]),
+      (60, [4, 4, 4]),
+      (80, [4, 1, 2]),
+      (100, [1, 1, 2]),
+    ],
+  )
+  with_tool(() => {
+    expect run_command("trips - --first", input: file) == CommandResult {
+      stdout: """
+        TRIPS
+          1970-01-01T00:00:00.080Z  B  1 opening, seen open for 20ms: unfinished, last seen open
+          1970-01-01T00:00:00.100Z  A  1 opening, seen open for 0s: unfinished, last seen open
+
+        NEEDS ATTENTION, as of 1970-01-01T00:00:00.100Z
+          A  open since 1970-01-01T00:00:00.100Z
+          B  open since 1970-01-01T00:00:00.080Z
+
+        FIRST TO TRIP
+          B tripped first, at 1970-01-01T00:00:00.080Z
+          A tripped next, 20ms later
+          C may have gone earlier; see the timeline
+
+        TOTALS, for 3 breakers in 7 scans
+          trips                   2
+          restored automatically  0
+          locked out              0
+          needing attention       2
+
+        """,
+    }
+  })
+}
+
+test "--first goes by the earliest stir of a tie, and doesn't warn of those in it" with scenarios {
+  file = from_1970(
+    ["A", "B", "C", "D"],
+    [
+      (0, [2, 2, 2, 2]),
+      (20, [2, 2, 2, 4]),
+      (40, [2, 4, 2, 4]),
+      (60, [2, 4, 4, 4]),
+      (80, [1, 1, 4, 4]),
+    ],
+  )
+  with_tool(() => {
+    expect run_command("trips - --first", input: file) == CommandResult {
+      stdout: """
+        TRIPS
+          1970-01-01T00:00:00.080Z  A  1 opening, seen open for 0s: unfinished, last seen open (order unknown)
+          1970-01-01T00:00:00.080Z  B  1 opening, seen open for 0s: unfinished, last seen open (order unknown)
+
+        NEEDS ATTENTION, as of 1970-01-01T00:00:00.080Z
+          A  open since 1970-01-01T00:00:00.080Z
+          B  open since 1970-01-01T00:00:00.080Z
+          C  moving since 1970-01-01T00:00:00.060Z
+          D  moving since 1970-01-01T00:00:00.020Z
+
+        FIRST TO TRIP
+          A was among the first to trip, at 1970-01-01T00:00:00.080Z (order unknown)
+          B was among the first to trip, at 1970-01-01T00:00:00.080Z (order unknown)
+          D may have gone earlier; see the timeline
+
+        TOTALS, for 4 breakers in 5 scans
+          trips                   2
+          restored automatically  0
+          locked out              0
+          needing attention       4
+
+        """,
+    }
+  })
+}
+
+test "--first warns of nobody if the only trip is in a scan that's left out" with scenarios {
+  file = from_1970(["A", "B"], [(0, [2, 2]), (20, [4, 2]), (40, [4, 1]), (30, [4, 1])])
+  with_tool(() => {
+    expect run_command("trips - --first", input: file) == CommandResult {
+      ..refusal("scan 4 is older than the one before it"),
+      stdout: """
+        TRIPS
+        None seen.
+
+        INCOMPLETE: scan 4 is older than the one before it. This report stops at scan 2.
+
+        NEEDS ATTENTION, as of 1970-01-01T00:00:00.020Z
+          A  moving since 1970-01-01T00:00:00.020Z
+
+        FIRST TO TRIP
+        None seen.
+
+        TOTALS, for 2 breakers in 2 scans
+          trips                   0
+          restored automatically  0
+          locked out              0
+          needing attention       1
+
+        """,
     }
   })
 }
