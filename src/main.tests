@@ -987,7 +987,7 @@ fn start_of(trip: Str) -> Moment {
   time.parse(trip.words().list()[0]) else panic("no time in {trip}")
 }
 
-test "--first names only trips that are under TRIPS, and changes nothing else" (seed: u64)
+test "--first gives a place only to trips under TRIPS, and changes nothing else" (seed: u64)
     with scenarios {
   var rng = random.new(seed)
   file = any_storm(edit rng)
@@ -1000,6 +1000,7 @@ test "--first names only trips that are under TRIPS, and changes nothing else" (
     top = trips.first() else return
     earliest = start_of(top)
     for line in lines {
+      if line.ends_with(" may have gone earlier; see the timeline") { continue }
       name = line.words().list()[0]
       expect trips.any(trip => {
         began = trip.words().list()[0]
@@ -1302,6 +1303,35 @@ test "--first warns of nobody if the only trip is in a scan that's left out" wit
           needing attention       1
 
         """,
+    }
+  })
+}
+
+test "no breaker that's left out of FIRST TO TRIP had left closed by the time the first did" (
+  seed: u64,
+) with scenarios {
+  var rng = random.new(seed)
+  readings: [u8] = [2, 2, 2, 2, 4, 4, 1, 8, 3]
+  scans = List.filled_by(
+    8,
+    i => (i / 2 * 100, List.filled_by(3, _ => readings[rng.below(readings.size)])),
+  )
+  with_tool(() => {
+    lines = leader_lines(scans)
+    for count in 1..=scans.size {
+      if leader_lines(scans[..count]) == ["None seen."] { continue }
+
+      // Each history runs from the start, where all are closed, to the scan of the first trip.
+      histories = List.filled_by(3, b => [u8(2)] + scans[..count].map(scan => scan.1[b]))
+      firsts = lines.filter(line => line.contains(" first")).map(line => Int(line[2] - 'A'))
+      last_closed =
+        firsts.filter_map(b => histories[b].find_last(2)).min() else panic("nobody is first")
+      for b, history in histories {
+        has_left = history[..last_closed + 2].any(bits => bits is 1 | 4)
+        expect not has_left or lines.any(line => line[2] - 'A' == b)
+      }
+
+      return
     }
   })
 }

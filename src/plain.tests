@@ -313,6 +313,40 @@ fn place_lines(trips: [PlainTrip], scans: [Seen], place: Str, when: Str) -> Text
     .join("")
 }
 
+// The indexes of the scans in which a breaker stirs.
+fn stirs_in(history: [Seen]) -> List<Int> {
+  var scans = List<Int>()
+  for scan, seen in history {
+    before = history[..scan].filter_map(one => one.state()).last() else "nothing"
+    now = seen.state() else continue
+    if (before == "closed" and now != "closed") or (before == "nothing" and now == "moving") {
+      scans.push(scan)
+    }
+  }
+
+  scans
+}
+
+// The lines that end FIRST TO TRIP.
+fn warning_lines(trips: [PlainTrip], names: [Text], histories: [List<Seen>]) -> Text {
+  top = trips.map(trip => trip.scan).min() else return ""
+  firsts = trips.filter(trip => trip.scan == top).map(trip => trip.name)
+  var led_to_trip = List<Int>(), text = ""
+  for breaker, name in names {
+    if not firsts.has(name) { continue }
+    led_to_trip.push(stirs_in(histories[breaker][..top + 1]).last() else panic("a trip has a stir"))
+  }
+
+  for breaker, name in names {
+    is_early = stirs_in(histories[breaker]).any(scan => led_to_trip.all(led => scan <= led))
+    if is_early and not firsts.has(name) {
+      text.add("  {name.trim()} may have gone earlier; see the timeline\n")
+    }
+  }
+
+  text
+}
+
 // This follows the words of the ticket, and looks at each breaker's whole history by itself. Only
 // the events come from the program's Timeline.
 pub fn trips_of(file: [u8], timing: Timing, reset: Duration, shows_first: Bool = false) -> Printed {
@@ -366,6 +400,7 @@ pub fn trips_of(file: [u8], timing: Timing, reset: Duration, shows_first: Bool =
   if listed == 0 { text.add("None seen.\n") }
   if shows_first {
     text.add("\nFIRST TO TRIP\n{first_to_trip(trips.sorted_by(trip => trip.scan), histories[0])}")
+    text.add(warning_lines(trips, names, histories))
   }
 
   text.add("""
