@@ -1,15 +1,7 @@
 # Notes
 
 ## Open questions
-- Is this how `trips --first` should show a tie? Its ticket takes "first" and "next" from the order of TRIPS,
-  but within one scan that's only the order of the file's names, and rule 2 forbids passing that off as known.
-  So where several breakers could be the first, or the next, none is singled out, and each gets a line:
-
-      ALDER-1 was among the first to trip, at 2027-01-07T09:00:01.000Z (order unknown)
-      BIRCH-1 was among the first to trip, at 2027-01-07T09:00:01.000Z (order unknown)
-
-  A tie for next reads `was among the next to trip, 200ms later (order unknown)`. Every other recording gets
-  just the ticket's lines.
+None.
 
 ## Rules that must always hold
 1. An unreliable reading never counts as a breaker operating.
@@ -27,9 +19,11 @@
 11. No trip is called restored or locked out unless trustworthy readings, with no gap, show that from its
     first opening on.
 12. No breaker that needs attention is left off the list.
-13. Each breaker that's named under FIRST TO TRIP has a trip under TRIPS that began at the time given.
+13. Each breaker that FIRST TO TRIP gives a place, as first or next, has a trip under TRIPS that began at
+    the time given.
 14. `--first` changes nothing outside its own section.
 15. Nothing in an answer comes from the scan just before one whose time is refused.
+16. No breaker that stirred as early as the first to trip is left out of FIRST TO TRIP.
 
 ## Other rules
 - The bits, the file's layout, and the defaults of 1s for a stall and 15s for a reclosure are as README.md
@@ -77,6 +71,8 @@
 - A tie for first has no line for the next breaker, since that's one of those in the tie.
 - Another trip of the first breaker makes no tie for next, even if it began in the next breaker's scan.
 - Under FIRST TO TRIP, "(began in a gap)" always ends its line, so it follows any "(order unknown)".
+- The stir that led to a trip is its breaker's latest, up to the trip's first scan. Stirs are compared by scan
+  and not by time, and a gap makes no difference to them. Their lines are in the order of the file's names.
 - A count before a noun has commas, as in "1,200 openings", and one in the column of totals has none.
 - Two scans may have the same time, and then the file gives their order. A scan that's older than the one
   before it is damage, and nothing after it is read. Only a whole scan's time can be refused, so the scan

@@ -9,6 +9,7 @@ import ./playback { Printer }
 import ./recording { Damage, Scan }
 import ./report { add_gap, add_name, add_state, fault_text }
 import ./stamps { Stamper }
+import ./stirs { Stirs }
 import ./timeline { Timeline }
 import ./trip { Limits, Outcome, Start, Summary }
 import ./trip_log { Sequel, TripLog }
@@ -28,6 +29,10 @@ pub type TripReport {
   records: List<Record>,
   // This is none unless FIRST TO TRIP was asked for.
   leaders: Leaders?,
+  // For that section, each breaker's stirs are kept until the first trip. They then give the
+  // breakers that may have gone earlier.
+  stirs: List<Stirs>?,
+  maybe_earlier: List<Size> = [],
   totals: Totals = Totals {},
   stamper: Stamper = Stamper(),
 }
@@ -46,6 +51,7 @@ pub fn TripReport.new(
   log = TripLog(names.count(), Limits { reset, reclose_window: timing.reclose_window })
   records = List.filled(names.count(), Record())
   TripReport {
+    stirs: if shows_first { List.filled(names.count(), Stirs()) } else { none },
     names,
     timeline: Timeline(timing),
     log,
@@ -112,7 +118,14 @@ pub TripReport is Printer {
 
     known = @log.waiting.size
     @log.add(step)
-    if edit @leaders is some(found) { found.add(@log.starts_from(known)) }
+    if edit @leaders is some(found) {
+      found.add(@log.starts_from(known))
+      if edit @stirs is some(all) { stirs.update(edit all, @timeline.breakers, step) }
+      if not found.first.is_empty() and @stirs.take() is some(all) {
+        @maybe_earlier = stirs.as_early_as(all, found.first)
+      }
+    }
+
     @print_trips(:unknown, edit out)
   }
 
@@ -129,6 +142,7 @@ pub TripReport is Printer {
 
     @print_attention(latest, edit out)
     if @leaders is some(found) { print_leaders(edit out, edit @stamper, @names, found) }
+    print_warnings(edit out, @names, @maybe_earlier)
     out.text.add(@totals.text(@names.count()))
   }
 }
@@ -290,6 +304,20 @@ fn print_place(edit out: Output, names: Names, starts: [Start], place: Str, when
     out.text.add("  {names.at(start.breaker)} {words}")
     if start.follows_gap { out.text.add(" (began in a gap)") }
     out.text.push('\n')
+    out.flush_if_full()
+  }
+}
+
+fn print_warnings(edit out: Output, names: Names, breakers: [Size]) {
+  claim if succeeds {
+    out.so_far()
+      == (old out).so_far() + breakers.flat_map(
+        b => "  ".bytes + names.name_of(b) + " may have gone earlier; see the timeline\n".bytes
+      )
+  }
+
+  for breaker in breakers {
+    out.text.add("  {names.at(breaker)} may have gone earlier; see the timeline\n")
     out.flush_if_full()
   }
 }

@@ -75,7 +75,8 @@ tail -n 5 trips | diff expected -
 cat scans | "$PROGRAM" trips - | cmp trips -
 STET_CORES=1 "$PROGRAM" trips scans | cmp trips -
 
-printf '%s\n' 'FIRST TO TRIP' '  B0 tripped first, at 2027-01-07T09:00:00.020Z' '  B7 tripped next, 200ms later' '' > expected
+printf '%s\n' 'FIRST TO TRIP' '  B0 tripped first, at 2027-01-07T09:00:00.020Z' '  B7 tripped next, 200ms later' \
+  '  B7000 may have gone earlier; see the timeline' '' > expected
 "$PROGRAM" trips scans --first > first
 sed -n '/^FIRST TO TRIP$/,/^$/p' first | diff expected -
 sed '/^FIRST TO TRIP$/,/^$/d' first | cmp trips -
