@@ -224,3 +224,28 @@ test "whenever another recording is written over a file, only the first one is p
 
   expect take_printed() == plain.changes_of(file).text
 }
+
+test "a recording that starts at the same time doesn't open the breakers of the one before it" {
+  Fs.files["scans"] = scan_file(["ALDER-1"], [(0, [2]), (20, [2])])
+  var input = recording.open("scans")
+  names = recording.read_names(edit input.reader)
+  Fs.files["scans"] = scan_file(["BIRCH-1"], [(0, [2]), (20, [1])])
+  expect print_scans(input, 1, Report(names, timing)) fails Unreadable {
+    error: io.Error { reason: :changed, .. },
+  }
+
+  expect not take_printed().contains("OPENED")
+}
+
+test "nor does one that's written between the names and the first scan" {
+  // This name fills the first read.
+  Fs.files["scans"] = scan_file(["A".repeat(4085)], [(0, [2]), (20, [2])])
+  var input = recording.open("scans")
+  names = recording.read_names(edit input.reader)
+  Fs.files["scans"] = scan_file(["B".repeat(4085)], [(1000, [2]), (1020, [1])])
+  expect print_scans(input, 1, Report(names, timing)) fails Unreadable {
+    error: io.Error { reason: :changed, .. },
+  }
+
+  expect not take_printed().contains("OPENED")
+}
