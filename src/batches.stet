@@ -3,6 +3,7 @@ part proofs/batches
 
 import io
 import ./changes { Change, Extracted, bits_before, bits_of, differences, is_in_order, statuses_of }
+import ./heads { shrunk }
 import ./recording { time_size }
 import ./status { relevant }
 
@@ -116,6 +117,16 @@ pub data Sizes {
   enough_changes: Size where it > 0 = 64 * 1024,
 }
 
+// The file's head is checked once for each batch, so a batch has to be worth much more than that.
+pub fn Sizes.for_head(head_size: Size) -> Sizes {
+  usual = Sizes {}
+  Sizes {
+    batch_bytes: max(usual.batch_bytes, 16 * head_size),
+    max_scans: max(usual.max_scans, head_size / 16),
+    enough_changes: max(usual.enough_changes, head_size / 16),
+  }
+}
+
 // Where the scans are in a file. They're counted from 0.
 pub data Layout { start: Size, breaker_count: Size }
 
@@ -227,13 +238,3 @@ fn Batch.read(edit self, file: io.File, layout: Layout, span: Span, sizes: Sizes
     at += used
   }
 }
-
-// Fails if the file's first scan no longer has this time. A file is written over from its start, so
-// if this succeeds, whatever was read before it came from the same recording.
-pub fn check_start(file: io.File, layout: Layout, first_time: Moment) {
-  bytes = file.read_exact(layout.start, time_size) else fail shrunk(file)
-  if bytes.load_le64(0) != first_time.ms() { fail file.error(:changed) }
-}
-
-// This is what an io.Reader says of a file that has become shorter since it was opened.
-fn shrunk(file: io.File) -> io.Error { file.error(:busy) }

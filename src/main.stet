@@ -43,12 +43,12 @@ Replay is cli.Cli { out as "-o --out FILE" }
 data WouldOverwrite {}
 
 fn print_report(take input: Input, thresholds: Thresholds) {
-  names = recording.read_names(edit input.reader)
+  names = recording.read_names(edit input)
   playback.print_scans(input, names.count(), Report(names, thresholds.timing()))
 }
 
 fn print_trips(take input: Input, thresholds: Thresholds, options: Trips) {
-  names = recording.read_names(edit input.reader)
+  names = recording.read_names(edit input)
   playback.print_scans(
     input,
     names.count(),
@@ -57,24 +57,24 @@ fn print_trips(take input: Input, thresholds: Thresholds, options: Trips) {
 }
 
 fn print_changes(take input: Input) {
-  names = recording.read_names(edit input.reader)
+  names = recording.read_names(edit input)
   playback.print_scans(input, names.count(), change_list.Lister(names))
 }
 
 // A mistake in the list leaves `out` alone, since a part of a recording would look like a whole
 // one.
 fn save_replay(list: cli.FileOrDash, out: Path) {
-  Input { reader, file } = recording.open(list.path())
-  if file is some(opened) and io.stat(out) is some(existing) {
+  var input = recording.open(list.path())
+  if input.file is some(opened) and io.stat(out) is some(existing) {
     source = opened.stat() catch error { fail Unreadable { error } }
     if source.is_same_file(existing) { fail WouldOverwrite {} }
   }
 
-  var input = reader, replayer = change_list.Replayer()
+  var replayer = change_list.Replayer()
   io.save_or_print(out, add => {
-    while recording.buffer_line(edit input) is some(size) {
-      if size == input.buffered().size { fail replayer.unended_line() }
-      line = input.read_line() catch error { fail Unreadable { error } }
+    while input.buffer_line() is some(size) {
+      if size == input.reader.buffered().size { fail replayer.unended_line() }
+      line = input.reader.read_line() catch error { fail Unreadable { error } }
       add(replayer.add_line(line else panic("a line is in the buffer")))
     }
 

@@ -3,6 +3,7 @@ import cores
 import io
 import ./batches { Attempt, Batch, Layout, Sizes, Span }
 import ./changes { Change, is_in_order }
+import ./heads { Head }
 import ./output { Output }
 import ./recording { Damage, Input, Scan, Unreadable, time_size }
 
@@ -29,7 +30,6 @@ type Player<P: Printer> {
   out: Output = Output(),
   shown_count: Int = 0,
   shown_time: Moment = Moment.epoch(),
-  first_time: Moment = Moment.epoch(),
   held: Held? = none,
 }
   claim @shown_time >= Moment.epoch()
@@ -187,81 +187,81 @@ pub fn print_scans<P: Printer + Owned>(
   take input: Input,
   breaker_count: Size,
   take printer: P,
-  sizes: Sizes = Sizes {},
+  sizes: Sizes? = none,
 ) {
   // A stream is taken up where the first scan left it.
-  claim before Player<P>.play_stream(player, stream, known, layout) {
+  claim before Player<P>.play_stream(player, rest, known, layout) {
     layout.start == (old input).reader.position()
       and layout.breaker_count == breaker_count
       and every contents: List<u8> {
-        if io.holds(stream.name, contents) {
-          layout.is_ready(stream.position(), known, contents, player.scan_count())
+        if io.holds(rest.reader.name, contents) {
+          layout.is_ready(rest.reader.position(), known, contents, player.scan_count())
         }
       }
   }
 
   // And so is a file.
-  claim before play_file<P>(_, layout, _, _, player) {
+  claim before play_file<P>(_, _, layout, _, _, player) {
     layout == Layout { start: (old input).reader.position(), breaker_count }
       and player.scan_count() == 1
   }
 
-  Input { reader, file } = take input
-  var stream = reader, player = Player { printer }, known = changes.before_first_scan(breaker_count)
+  var player = Player { printer }, known = changes.before_first_scan(breaker_count)
   scan_size = time_size + breaker_count
-  layout = Layout { start: stream.position(), breaker_count }
-  player.play_first(edit stream, edit known)
-  if file is some(opened)
-      and stream.size() is some(size)
+  layout = Layout { start: input.reader.position(), breaker_count }
+  player.play_first(edit input, edit known)
+  if input.file is some(opened)
+      and input.reader.size() is some(size)
       and player.scan_count() == 1
       and layout.start <= size - scan_size {
     scan_count = (size - layout.start) / scan_size
-    player = play_file(opened, layout, scan_count, sizes, player)
+    chosen = sizes else Sizes.for_head(input.head.bytes.size)
+    player = play_file(opened, input.head, layout, scan_count, chosen, player)
     if player.scan_count() != scan_count { panic("the spans should have covered the file") }
     player.finish((size - layout.start) % scan_size)
   } else {
-    player.play_stream(edit stream, edit known, layout)
+    player.play_stream(edit input, edit known, layout)
   }
 }
 
 // Plays the first scan, if there's a whole one.
-fn Player.play_first(edit self, edit input: io.Reader, edit known: [u8]) {
+fn Player.play_first(edit self, edit input: Input, edit known: [u8]) {
   proved require @scan_count() == 0 and known == changes.nothing_known(known.size)
   claim never uses files except [files.read]
-  spec layout = Layout { start: (old input).position(), breaker_count: (old known).size }
+  spec layout = Layout { start: (old input).reader.position(), breaker_count: (old known).size }
 
   claim before Player<P>.play(_, batch) {
     every contents: List<u8> {
-      if io.holds((old input).name, contents) { layout.agrees(batch, contents, 0) }
+      if io.holds((old input).reader.name, contents) { layout.agrees(batch, contents, 0) }
     }
   }
 
   claim every contents: List<u8> {
-    if succeeds and io.holds(input.name, contents) {
-      layout.is_ready(input.position(), known, contents, @scan_count())
+    if succeeds and io.holds(input.reader.name, contents) {
+      layout.is_ready(input.reader.position(), known, contents, @scan_count())
     }
   }
 
-  claim input.name == (old input).name
+  claim input.reader.name == (old input).reader.name
 
   scan_size = time_size + known.size
-  if recording.fill(edit input, scan_size) < scan_size { return }
-  batch = Batch.of_first_scan(edit known, input.buffered()[..scan_size])
+  if input.fill(scan_size) < scan_size { return }
+  batch = Batch.of_first_scan(edit known, input.reader.buffered()[..scan_size])
   prove every contents: List<u8> {
-    if io.holds(input.name, contents) {
+    if io.holds(input.reader.name, contents) {
       layout.agrees(batch, contents, 0)
-        and layout.is_ready(input.position() + scan_size, known, contents, 1)
+        and layout.is_ready(input.reader.position() + scan_size, known, contents, 1)
     }
   }
 
   @play(batch)
-  @first_time = @latest()
-  input.skip(scan_size)
+  input.reader.skip(scan_size)
 }
 
 // Nearly all of the time goes on reading, so every core reads and compares batches of its own.
 fn play_file<P: Printer + Owned>(
   file: io.File,
+  head: Head,
   layout: Layout,
   scan_count: Size,
   sizes: Sizes,
@@ -272,7 +272,7 @@ fn play_file<P: Printer + Owned>(
     :in_order,
     initial,
     span => batches.read(file, layout, span, sizes),
-    (edit player, take attempt) => player.play_span(attempt, file, layout, sizes),
+    (edit player, take attempt) => player.play_span(attempt, file, head, layout, sizes),
   )
 }
 
@@ -281,6 +281,7 @@ fn Player.play_span(
   edit self,
   take first_attempt: Attempt,
   file: io.File,
+  head: Head,
   layout: Layout,
   sizes: Sizes,
 ) {
@@ -301,7 +302,7 @@ fn Player.play_span(
   }
 
   var attempt = first_attempt
-  while @play_attempt(attempt, file, layout) is some(rest) {
+  while @play_attempt(attempt, file, head) is some(rest) {
     invariant attempt.span.first == @scan_count()
       and attempt.span.end == (old first_attempt).span.end
     invariant attempt.span.first + attempt.batch.times.size <= attempt.span.end
@@ -311,8 +312,8 @@ fn Player.play_span(
 }
 
 // Returns the part of the attempt's span that's still to be read.
-fn Player.play_attempt(edit self, take attempt: Attempt, file: io.File, layout: Layout) -> Span? {
-  batches.check_start(file, layout, @first_time) catch error { fail @stop_reading(error) }
+fn Player.play_attempt(edit self, take attempt: Attempt, file: io.File, head: Head) -> Span? {
+  head.check(file) catch error { fail @stop_reading(error) }
   @play(attempt.batch)
   if attempt.error is some(error) { fail @stop_reading(error) }
   if @scan_count() < attempt.span.end {
@@ -323,15 +324,15 @@ fn Player.play_attempt(edit self, take attempt: Attempt, file: io.File, layout: 
 }
 
 // Only the claims need `_layout`.
-fn Player.play_stream(edit self, edit input: io.Reader, edit known: [u8], _layout: Layout) {
+fn Player.play_stream(edit self, edit input: Input, edit known: [u8], _layout: Layout) {
   claim never uses files except [files.read]
 
   // Each batch goes on from the scan where the last one stopped.
   claim before Player<P>.play(player, batch) {
     every contents: List<u8> {
-      if io.holds((old input).name, contents)
+      if io.holds((old input).reader.name, contents)
           and _layout.is_ready(
-            (old input).position(),
+            (old input).reader.position(),
             old known,
             contents,
             (old self).scan_count(),
@@ -344,44 +345,51 @@ fn Player.play_stream(edit self, edit input: io.Reader, edit known: [u8], _layou
   // It succeeds only if the input ends just where its last scan does.
   claim every contents: List<u8> {
     if succeeds
-        and io.holds(input.name, contents)
-        and _layout.is_ready((old input).position(), old known, contents, (old self).scan_count()) {
-      _layout.start + @scan_count() * (time_size + known.size) >= min(contents.size, input.end)
+        and io.holds(input.reader.name, contents)
+        and _layout.is_ready(
+          (old input).reader.position(),
+          old known,
+          contents,
+          (old self).scan_count(),
+        ) {
+      _layout.start + @scan_count() * (time_size + known.size)
+        >= min(contents.size, input.reader.end)
     }
   }
 
   scan_size = time_size + known.size
   loop {
-    invariant input.name == (old input).name and input.end == (old input).end
+    invariant input.reader.name == (old input).reader.name
+      and input.reader.end == (old input).reader.end
     invariant every contents: List<u8> {
-      if io.holds(input.name, contents)
+      if io.holds(input.reader.name, contents)
           and _layout.is_ready(
-            (old input).position(),
+            (old input).reader.position(),
             old known,
             contents,
             (old self).scan_count(),
           ) {
-        _layout.is_ready(input.position(), known, contents, @scan_count())
+        _layout.is_ready(input.reader.position(), known, contents, @scan_count())
       }
     }
 
-    size = recording.fill(edit input, scan_size) catch failure { fail @stop_reading(failure.error) }
+    size = input.fill(scan_size) catch failure { fail @stop_reading(failure.error) }
     if size < scan_size { break }
     var batch = Batch()
     spec empty = batch
     spec was_known = known
-    used = batch.add(edit known, input.buffered(), Size.largest())
+    used = batch.add(edit known, input.reader.buffered(), Size.largest())
     prove every contents: List<u8> {
-      if io.holds(input.name, contents)
+      if io.holds(input.reader.name, contents)
           and _layout.is_ready(
-            (old input).position(),
+            (old input).reader.position(),
             old known,
             contents,
             (old self).scan_count(),
           ) {
         _layout.agrees(batch, contents, @scan_count())
           and _layout.is_ready(
-            input.position() + used,
+            input.reader.position() + used,
             known,
             contents,
             @scan_count() + batch.times.size,
@@ -394,20 +402,20 @@ fn Player.play_stream(edit self, edit input: io.Reader, edit known: [u8], _layou
         batch,
         was_known,
         known,
-        input.buffered(),
+        input.reader.buffered(),
         used,
-        input.position(),
+        input.reader.position(),
         contents,
         @scan_count(),
       )
     }
 
-    input.skip(used)
+    input.reader.skip(used)
     @play(batch)
 
     // A pipe may keep us waiting, so what has been shown so far is printed first.
     @out.flush()
   }
 
-  @finish(input.buffered().size)
+  @finish(input.reader.buffered().size)
 }

@@ -22,7 +22,7 @@ fn take_printed() -> Text {
 // Reads standard input if there's no path.
 fn run_command(path: Path?, is_report: Bool, sizes: Sizes) {
   var input = recording.open(path)
-  names = recording.read_names(edit input.reader)
+  names = recording.read_names(edit input)
   if is_report {
     print_scans(input, names.count(), Report(names, timing), sizes)
   } else {
@@ -90,7 +90,7 @@ test "a file that shrinks is printed as far as it goes, and one that grows as fa
   new_size = each(header_size..whole.size + 10)
   Fs.files["scans"] = whole
   var input = recording.open("scans")
-  names = recording.read_names(edit input.reader)
+  names = recording.read_names(edit input)
   Fs.files["scans"] = (whole + whole)[..new_size]
   if new_size < whole.size {
     expect print_scans(input, 1, Lister(names), small_batches) fails Unreadable {
@@ -160,7 +160,7 @@ test "a report of a file that's cut during the run says so, and still gives the 
   whole = flapping([0, 20, 40])
   Fs.files["scans"] = whole
   var input = recording.open("scans")
-  names = recording.read_names(edit input.reader)
+  names = recording.read_names(edit input)
   Fs.files["scans"] = whole[..whole.size - 1]
   expect print_scans(input, 1, Report(names, timing)) fails Unreadable { .. }
   expect take_printed().contains(
@@ -171,7 +171,7 @@ test "a report of a file that's cut during the run says so, and still gives the 
 test "a file that's written over during the run isn't reported as one recording" {
   Fs.files["scans"] = scan_file(["A"], [(0, [2]), (20, [2]), (40, [2])])
   var input = recording.open("scans")
-  names = recording.read_names(edit input.reader)
+  names = recording.read_names(edit input)
 
   // The recorder starts again in the same file, with the breaker open.
   Fs.files["scans"] = scan_file(["A"], [(1000, [1]), (1020, [1]), (1040, [1])])
@@ -213,7 +213,7 @@ test "whenever another recording is written over a file, only the first one is p
 
   Fs.files["scans"] = file
   var input = recording.open("scans")
-  names = recording.read_names(edit input.reader)
+  names = recording.read_names(edit input)
   count = 1 + rng.below(scan_count)
   overwriter = Overwriter { lister: Lister(names), count, contents: other }
   print_scans(input, 1, overwriter, any_sizes(edit rng, 1)) catch Unreadable(_) {
@@ -228,7 +228,7 @@ test "whenever another recording is written over a file, only the first one is p
 test "a recording that starts at the same time doesn't open the breakers of the one before it" {
   Fs.files["scans"] = scan_file(["ALDER-1"], [(0, [2]), (20, [2])])
   var input = recording.open("scans")
-  names = recording.read_names(edit input.reader)
+  names = recording.read_names(edit input)
   Fs.files["scans"] = scan_file(["BIRCH-1"], [(0, [2]), (20, [1])])
   expect print_scans(input, 1, Report(names, timing)) fails Unreadable {
     error: io.Error { reason: :changed, .. },
@@ -241,7 +241,7 @@ test "nor does one that's written between the names and the first scan" {
   // This name fills the first read.
   Fs.files["scans"] = scan_file(["A".repeat(4085)], [(0, [2]), (20, [2])])
   var input = recording.open("scans")
-  names = recording.read_names(edit input.reader)
+  names = recording.read_names(edit input)
   Fs.files["scans"] = scan_file(["B".repeat(4085)], [(1000, [2]), (1020, [1])])
   expect print_scans(input, 1, Report(names, timing)) fails Unreadable {
     error: io.Error { reason: :changed, .. },

@@ -5,9 +5,11 @@
 //     a status byte for each breaker, in the order of the names.
 import io
 import ./changes { Change }
+import ./heads { Head }
 import ./names { Gatherer, Names }
 
 const printable = ascii_set_where(byte => byte is '!'..='~')
+const printable_or_lf = ascii_set_where(byte => byte is '!'..='~' | '\n')
 const signature = "BRKSCAN1\n"
 pub const time_size = 8
 
@@ -24,7 +26,8 @@ pub data Damage { message: Text }
 pub data Unreadable { error: io.Error }
 
 // An open recording or list. `file` is what `reader` reads, unless that's a pipe on standard input.
-pub data Input { reader: io.Reader, file: io.File? }
+// `head` is empty until it has been noted, and always for a pipe, which can't be written over.
+pub data Input { reader: io.Reader, file: io.File?, head: Head = Head {} }
 
 // Opens standard input if there's no path.
 pub fn open(path: Path?) -> Input {
@@ -50,44 +53,94 @@ pub fn time_from_ms(ms: Int) -> Moment? {
   if 0 <= ms <= latest_ms { Moment.from_ms(ms) } else { none }
 }
 
-pub fn fill(edit input: io.Reader, size: Size) -> Int {
-  claim if succeeds { result == input.buffered().size }
+// Buffers `size` bytes, or all that are left, and returns how many are buffered. It fails if they
+// may be from an input with another head.
+pub inline fn Input.fill(edit self, size: Size) -> Int {
+  claim if succeeds { result == @reader.buffered().size }
 
-  input.fill(size) catch error { fail Unreadable { error } }
+  // A check reads the whole head, so at least as much is read between two of them.
+  has_to_read = @reader.buffered().size < size
+  wanted = if has_to_read { max(size, @head.bytes.size) } else { size }
+  count = @reader.fill(wanted) catch error { fail Unreadable { error } }
+  if has_to_read { @check_head() }
+  count
+}
+
+fn Input.check_head(self) {
+  file = @file else return
+  @head.check(file) catch error { fail Unreadable { error } }
+}
+
+// Notes the head of a file of which nothing has been read. `measure` buffers it, and gives its
+// size.
+pub fn Input.note_head(edit self, measure: fn(edit Input) -> Size fails Unreadable) {
+  while @reader.size() is some(file_size) {
+    head_size = measure(edit self)
+    if head_size <= @head.bytes.size { return }
+    @head = Head { bytes: @reader.buffered()[..head_size] }
+    @check_head()
+
+    // The reader's size was taken before the head was known, so it may be another input's.
+    file = @file else return
+    size_now = file.size() catch error { fail Unreadable { error } }
+    if size_now < file_size { fail Unreadable { error: heads.shrunk(file) } }
+    if size_now == file_size { return }
+    @reader = file.reader()
+  }
+}
+
+// A recording's head ends with its first scan's time, or else soon after what shows it's damaged.
+fn buffer_head(edit input: Input) -> Size {
+  _ = input.fill(signature.size)
+  if not input.reader.buffered().starts_with(signature) { return input.reader.buffered().size }
+  var searched: Size = signature.size
+  while input.fill(searched + 1) > searched {
+    fresh = input.reader.buffered()[searched - 1..]
+    if fresh.find_bytes("\n\n") is some(at) {
+      size = searched + at + 1 + time_size
+      return min(size, input.fill(size))
+    }
+
+    searched = input.reader.buffered().size
+    if fresh.skip(0, printable_or_lf) < fresh.size { break }
+  }
+
+  searched
 }
 
 // Reads all that comes before the first scan.
-pub fn read_names(edit input: io.Reader) -> Names {
-  _ = fill(edit input, signature.size)
-  if not input.buffered().starts_with(signature) {
+pub fn read_names(edit input: Input) -> Names {
+  input.note_head(buffer_head)
+  _ = input.fill(signature.size)
+  if not input.reader.buffered().starts_with(signature) {
     fail Damage { message: "this isn't a file of scans" }
   }
 
-  input.skip(signature.size)
+  input.reader.skip(signature.size)
   var names = Gatherer()
   loop {
-    size = buffer_line(edit input) else fail Damage { message: "the list of breakers is cut short" }
+    size = input.buffer_line() else fail Damage { message: "the list of breakers is cut short" }
     if size == 0 { break }
-    name = parse_name(input.buffered()[..size]) else fail Damage {
+    name = parse_name(input.reader.buffered()[..size]) else fail Damage {
       message: "the name of breaker {names.count() + 1} isn't one printable word",
     }
 
     if not names.add(name) { fail Damage { message: "two breakers are named {name}" } }
-    input.skip(min(size + 1, input.buffered().size))
+    input.reader.skip(min(size + 1, input.reader.buffered().size))
   }
 
-  input.skip(1)
+  input.reader.skip(1)
   if names.count() == 0 { fail Damage { message: "there are no breakers" } }
   names.finish()
 }
 
 // Reads until the next line is in the buffer, and returns its size, or none at the end of the
 // input. The last line needn't have an LF.
-pub fn buffer_line(edit input: io.Reader) -> Size? {
+pub fn Input.buffer_line(edit self) -> Size? {
   var searched: Size = 0
-  while fill(edit input, searched + 1) > searched {
-    if input.buffered()[searched..].find('\n') is some(at) { return searched + at }
-    searched = input.buffered().size
+  while @fill(searched + 1) > searched {
+    if @reader.buffered()[searched..].find('\n') is some(at) { return searched + at }
+    searched = @reader.buffered().size
   }
 
   if searched > 0 { searched } else { none }
