@@ -146,3 +146,25 @@ code=0
 "$PROGRAM" trips scans > trips 2> err || code=$?
 [ "$code" = 1 ]
 [ "$(grep INCOMPLETE trips)" = "$(grep INCOMPLETE report)" ]
+
+# One list is copied over another while its replay is waiting for the output to be read.
+for list in '09 closed' '10 open'; do
+  set -- $list
+  awk -v hour="$1" -v state="$2" 'BEGIN {
+    for (ms = 0; ms < 3600000; ms += 20) {
+      printf "scan 2027-01-07T%s:%02d:%02d.%03dZ\n", hour, int(ms / 60000), int(ms / 1000) % 60, ms % 1000
+      if (ms == 0) print "  A " state
+    }
+  }' > "$2"
+done
+
+cp closed reused
+echo 0 > code
+{ "$PROGRAM" replay reused -o /dev/stdout 2> err || echo $? > code; } | {
+  dd bs=1 count=1 2> /dev/null
+  cp open reused
+  cat
+} > joined
+[ "$(cat code)" = 2 ]
+"$PROGRAM" replay closed -o whole
+head -c "$(wc -c < joined)" whole | cmp joined -
