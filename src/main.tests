@@ -1407,3 +1407,36 @@ test "whenever a recording grows, it's read as far as it went before or after th
     expect code == 0 and (first.is_listed(code, stdout) or second.is_listed(code, stdout))
   }))
 }
+
+test "whenever a list is copied over another, the replay is of just one of them" with scenarios {
+  first = Steady { bits: 2, scan_count: 600 }
+  other = each(
+    Steady { bits: 2, start: 3_600_000 },
+    Steady { bits: 2, start: -3_600_000 },
+    Steady { bits: 4 },
+    Steady { bits: 2, names: first.names[..2] + ["D"] },
+    Steady { bits: 2, names: first.names + ["D"] },
+  )
+
+  second = Steady { ..other, scan_count: each(500, 700) }
+  title = each("", "\u{feff}# A list\n\n")
+  lists = [first, second].map(one => title + plain.changes_of(one.file()).text)
+  files = [first.file(), second.file()]
+  with_tool(() => {
+    each_overwritten_run("replay w -o /dev/stdout", lists[0], lists[1], (code, stdout) => {
+      expect code == if files.any(file => file == stdout) { 0 } else { 2 }
+      expect files.any(file => file.starts_with(stdout))
+    })
+
+    each_overwritten_run("replay w -o in", lists[0], lists[1], (code, _) => {
+      saved = read_file_bytes("in")
+      expect if code == 0 {
+        files.any(file => saved == file)
+      } else {
+        code == 2 and saved == two_breakers()
+      }
+
+      write_file("in", two_breakers())
+    })
+  })
+}
