@@ -24,7 +24,7 @@ None.
 14. `--first` changes nothing outside its own section.
 15. Nothing in an answer comes from the scan just before one whose time is refused.
 16. No breaker that stirred as early as the first to trip is left out of FIRST TO TRIP.
-17. No answer mixes two recordings whose names or first times differ.
+17. No answer mixes two recordings whose names or first times differ, or two lists whose first scans do.
 
 ## Other rules
 - The bits, the file's layout, and the defaults of 1s for a stall and 15s for a reclosure are as README.md
@@ -80,6 +80,8 @@ None.
   before a cut one is shown, whatever time the cut one has.
 - A file that grows during a run is read as far as it went at the start. That's once the bytes by which it's
   known have been fetched, since an earlier size could be another file's. If it shrinks, that's a read that fails.
+- A list's first scan is compared as text, with any comments above the second. So editing one of those during
+  a replay is a read that fails.
 - In a list of changes, empty lines and lines that start with `#` are skipped. Times have exactly three
   decimals and a Z, and `blank` stands for no bits. A breaker can't be in one scan twice. The last line
   needs its newline, since a list without one may have been cut inside a word.

@@ -134,16 +134,16 @@ pub fn read_names(edit input: Input) -> Names {
   names.finish()
 }
 
-// Reads until the next line is in the buffer, and returns its size, or none at the end of the
-// input. The last line needn't have an LF.
-pub fn Input.buffer_line(edit self) -> Size? {
-  var searched: Size = 0
+// Reads until the line at `start` in the buffer is whole, and returns its size, or none at the end
+// of the input. The last line needn't have an LF.
+pub fn Input.buffer_line(edit self, start: Size = 0) -> Size? {
+  var searched = start
   while @fill(searched + 1) > searched {
-    if @reader.buffered()[searched..].find('\n') is some(at) { return searched + at }
+    if @reader.buffered()[searched..].find('\n') is some(at) { return searched + at - start }
     searched = @reader.buffered().size
   }
 
-  if searched > 0 { searched } else { none }
+  if searched > start { searched - start } else { none }
 }
 
 pub fn header_bytes(names: [Text]) -> List<u8> { concat([signature, names.join("\n"), "\n\n"]) }
