@@ -30,18 +30,28 @@ expect_exit 3 "$PROGRAM" replay expected -o missing/scans
 expect_text err "can't write the output"
 
 # A list is never replaced by its own replay, however it's given.
-cp expected list
+unread() { "$@" < list; }
+partly_read() { { read -r _; "$@"; } < list; }
+all_read() { { cat > /dev/null; "$@"; } < list; }
+writable() { "$@" <> list; }
+
+{ echo '# A title'; cat expected; } > titled
+cp titled list
 ln -s list link
 ln list other_name
 for output in list link other_name; do
   for input in list - /dev/stdin; do
-    expect_exit 2 "$PROGRAM" replay $input -o $output < list
-    expect_text err '--out is the input'
-    cmp expected $output
+    for given in unread partly_read all_read writable; do
+      expect_exit 2 $given "$PROGRAM" replay $input -o $output
+      expect_text err '--out is the input'
+      cmp titled $output
+    done
   done
 done
 
-expect_exit 0 "$PROGRAM" replay - -o in < list
+for given in unread partly_read writable; do
+  expect_exit 0 $given "$PROGRAM" replay - -o in
+done
 
 if [ -w /dev/full ]; then
   for command in report trips; do
