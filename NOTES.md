@@ -86,5 +86,5 @@ None.
   decimals and a Z, and `blank` stands for no bits. A breaker can't be in one scan twice. The last line
   needs its newline, since a list without one may have been cut inside a word.
 - `replay` writes the upper four bits as zeros. It replaces its output only if the whole list is valid,
-  and never replaces a list that it was given by name or as `< list`. Output to a pipe can't be taken back,
-  so there a list that's refused leaves a recording that's cut short.
+  and never replaces a list that it was given by name or as its standard input, other than through a pipe.
+  Output to a pipe can't be taken back, so there a list that's refused leaves a recording that's cut short.

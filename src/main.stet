@@ -65,8 +65,7 @@ fn print_changes(take input: Input) {
 // one.
 fn save_replay(list: cli.FileOrDash, out: Path) {
   var input = recording.open(list.path())
-  if input.file is some(opened) and io.stat(out) is some(existing) {
-    source = opened.stat() catch error { fail Unreadable { error } }
+  if input.stat() is some(source) and io.stat(out) is some(existing) {
     if source.is_same_file(existing) { fail WouldOverwrite {} }
   }
 

@@ -43,6 +43,20 @@ pub fn open(path: Path?) -> Input {
   Input { reader, file: opened }
 }
 
+// Standard input comes as a stream if it's a file that's partly read, or is open for writing too.
+// Only its name leads to that file.
+fn file_behind_stdin() -> io.Stat? {
+  stat = try io.stat("/dev/stdin")
+  if stat.kind is :file { stat } else { none }
+}
+
+// Describes the file that's being read, if it is one.
+pub fn Input.stat(self) -> io.Stat? {
+  (if @file is some(file) { file.stat() } else { file_behind_stdin() }) catch error {
+    fail Unreadable { error }
+  }
+}
+
 // A name is one printable word, so it can't forge a line of a report or a list of changes.
 pub fn parse_name(word: [u8]) -> Str? {
   name = word.span(printable)
