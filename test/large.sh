@@ -147,7 +147,36 @@ code=0
 [ "$code" = 1 ]
 [ "$(grep INCOMPLETE trips)" = "$(grep INCOMPLETE report)" ]
 
-# One list is copied over another while its replay is waiting for the output to be read.
+# Each of these gives a command the file "reused" as its standard input.
+unread() { "$@" < reused; }
+partly_read() { { read -r _; "$@"; } < reused; }
+writable() { "$@" <> reused; }
+
+# Runs a command on one file, and copies another over that while the output is waiting to be read.
+# The read has to fail, and all but the last line has to be the start of the first file's answer.
+expect_unmixed() {
+  first=$1 second=$2
+  shift 2
+  "$PROGRAM" "$@" "$first" > whole
+  for way in 'unread reused' 'unread -' 'writable -' 'partly_read -'; do
+    given=${way% *} input=${way#* }
+    if [ $given = partly_read ]; then printf '# %070000d\n' 0; fi > title
+    cat title "$first" > reused
+    $given "$PROGRAM" "$@" $input > part
+    cmp whole part
+
+    echo 0 > code
+    { $given "$PROGRAM" "$@" $input 2> err || echo $? > code; } | {
+      dd bs=1 count=1 2> /dev/null
+      cat title "$second" > reused
+      cat
+    } > part
+    [ "$(cat code)" = 2 ] || { echo "$*, $way: the exit code was $(cat code)"; exit 1; }
+    LC_ALL=C sed '$d' part > start
+    head -c "$(wc -c < start)" whole | cmp start -
+  done
+}
+
 for list in '09 closed' '10 open'; do
   set -- $list
   awk -v hour="$1" -v state="$2" 'BEGIN {
@@ -158,13 +187,9 @@ for list in '09 closed' '10 open'; do
   }' > "$2"
 done
 
-cp closed reused
-echo 0 > code
-{ "$PROGRAM" replay reused -o /dev/stdout 2> err || echo $? > code; } | {
-  dd bs=1 count=1 2> /dev/null
-  cp open reused
-  cat
-} > joined
-[ "$(cat code)" = 2 ]
-"$PROGRAM" replay closed -o whole
-head -c "$(wc -c < joined)" whole | cmp joined -
+expect_unmixed closed open replay -o /dev/stdout
+
+# These two recordings start at the same time.
+"$PROGRAM" replay closed -o alder
+sed 's/A closed/B open/' closed | "$PROGRAM" replay - -o birch
+expect_unmixed alder birch changes
