@@ -80,6 +80,7 @@ None.
   before a cut one is shown, whatever time the cut one has.
 - A file that grows during a run is read as far as it went at the start. That's once the bytes by which it's
   known have been fetched, since an earlier size could be another file's. If it shrinks, that's a read that fails.
+  But standard input that's partly read, or open for writing too, is read to wherever its end then is.
 - A list's first scan is compared as text, with any comments above the second. So editing one of those during
   a replay is a read that fails.
 - In a list of changes, empty lines and lines that start with `#` are skipped. Times have exactly three

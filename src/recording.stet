@@ -88,6 +88,18 @@ fn Input.check_head(self) {
 // Notes the head of a file of which nothing has been read. `measure` buffers it, and gives its
 // size.
 pub fn Input.note_head(edit self, measure: fn(edit Input) -> Size fails Unreadable) {
+  if @file is none and @stat() is not none {
+    // We may have been handed a file that we couldn't open ourselves. That's read as a pipe is.
+    behind = io.open("/dev/stdin") catch error {
+      if error.reason is :denied { return }
+      fail Unreadable { error }
+    }
+
+    size = measure(edit self)
+    @head = heads.find(behind, @reader.buffered()[..size]) catch error { fail Unreadable { error } }
+    @file = behind
+  }
+
   while @reader.size() is some(file_size) {
     head_size = measure(edit self)
     if head_size <= @head.bytes.size { return }
