@@ -375,10 +375,13 @@ fn Player.play_stream(edit self, edit input: Input, edit known: [u8], _layout: L
 
     size = input.fill(scan_size) catch failure { fail @stop_reading(failure.error) }
     if size < scan_size { break }
+
+    // The input may have been read far ahead, and noise takes more memory as changes.
+    scans = input.reader.buffered().first_items(max(scan_size, Sizes {}.read_bytes))
     var batch = Batch()
     spec empty = batch
     spec was_known = known
-    used = batch.add(edit known, input.reader.buffered(), Size.largest())
+    used = batch.add(edit known, scans, Size.largest())
     prove every contents: List<u8> {
       if io.holds(input.reader.name, contents)
           and _layout.is_ready(
@@ -402,7 +405,7 @@ fn Player.play_stream(edit self, edit input: Input, edit known: [u8], _layout: L
         batch,
         was_known,
         known,
-        input.reader.buffered(),
+        scans,
         used,
         input.reader.position(),
         contents,

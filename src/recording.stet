@@ -72,9 +72,15 @@ pub fn time_from_ms(ms: Int) -> Moment? {
 pub inline fn Input.fill(edit self, size: Size) -> Int {
   claim if succeeds { result == @reader.buffered().size }
 
-  // A check reads the whole head, so at least as much is read between two of them.
+  // A check reads the whole head, so at least as much is read between two of them. All of a stream
+  // comes this way, so that's read further ahead.
   has_to_read = @reader.buffered().size < size
-  wanted = if has_to_read { max(size, @head.bytes.size) } else { size }
+  wanted = if has_to_read {
+    max(size, @head.bytes.size * if @reader.size() is none { 4 } else { 1 })
+  } else {
+    size
+  }
+
   count = @reader.fill(wanted) catch error { fail Unreadable { error } }
   if has_to_read { @check_head() }
   count
