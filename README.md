@@ -35,6 +35,25 @@ line or input that can't be read, and 3 for output that can't be written. If a r
 partway, or a read fails, the scans before that are still printed, and the report or the list says
 INCOMPLETE. `replay` refuses such a list until you remove that line.
 
+## Torn scans, and files that are written over
+If a recorder stops inside a scan and then goes on, that shows only in the next scan's time. So where a whole
+scan's time goes back or is out of range, the scan before it is left out too. If none is left, nothing is printed.
+From a pipe, a scan's lines therefore wait for the next scan, or the end. This can't notice
+- a tear after which the next time still looks right, or that isn't followed by a whole scan. The scan before a
+  cut one, or before a read that fails, is shown.
+- a wrong time in the last scan that doesn't go back, or any but the last of several wrong times that rise.
+- a wrong status byte in a scan that's otherwise sound.
+
+If another recording or list is written over the input during a run, the answer is from just one of them. It's
+either whole, or stops at a read that fails, with exit code 2. A recording is known by its names and its first
+scan's time, and a list by its first scan. A file that only grows is read as far as it went at the start. This
+can't notice
+- another recording with the same names and first time, or another list with the same first scan.
+- a file that's written over and then put back between two checks, or that isn't written from its start.
+- a copy that was already under way when the run began.
+- anything behind a pipe. Standard input that's partly read, or opened with `<>`, is watched only if its file
+  can be opened as /dev/stdin, and isn't noticed to shrink.
+
 ## Gaps
 A recorder can drop out, so the timeline has a line for each gap, and the totals count them.
 
@@ -89,17 +108,28 @@ each gets a line, and a tie for first ends the section.
       BIRCH-1 was among the next to trip, 200ms later (order unknown)
       CEDAR-1 was among the next to trip, 200ms later (order unknown)
 
+The section ends with a line for each other breaker that stirred as early as the first, even if it has no trip.
+
+      DOGWOOD-1 may have gone earlier; see the timeline
+
+Going by trustworthy readings alone, a breaker *stirs* where it reads moving or open and its reading before said
+closed, or reads moving with none before. It gets the line if it stirred in or before the scan of the stir that
+led to the first trip, or the earliest such scan in a tie. With no trip, there's no such line. This can't notice a
+breaker that was already open at its first trustworthy reading, or that left closed and came back between two of
+them. Nor can it notice one that left closed while it couldn't be trusted, and is next trusted after that scan.
+
 ## Speed
 Every core reads its own part of a file, and compares it 64 bytes at a time. The scans aren't kept.
-`STET_CORES=1` limits a run to one core, and a pipe is always read by one.
+`STET_CORES=1` limits a run to one core, and a pipe is always read by one. So is standard input that's partly
+read, or opened with `<>`.
 
 These times are from a server with four cores, with the file cached and the output sent to a file.
 [bench/storm.py](bench/storm.py) writes the first recording. Just reading it on four cores takes 0.13 s.
 
 | Recording | `report` | `trips` | `changes` |
 |-|-|-|-|
-| An hour's storm: 180,000 scans of 20,000 breakers (3.6 GB) | 0.17 s, 5.5 MB | 0.17 s, 11 MB | 0.16 s, 5 MB |
-| 1,000 scans of a million breakers, with names in no order (1 GB) | 0.3 s, 78 MB | 0.2 s, 78 MB | 0.2 s, 78 MB |
+| An hour's storm: 180,000 scans of 20,000 breakers (3.6 GB) | 0.17 s, 6 MB | 0.17 s, 11 MB | 0.16 s, 7 MB |
+| 1,000 scans of a million breakers, with names in no order (1 GB) | 0.3 s, 115 MB | 0.2 s, 115 MB | 0.2 s, 115 MB |
 | 1,000 scans of 20,000 breakers, all noise (20 MB) | 1.2 s, 12 MB | 0.6 s, 11 MB | 0.6 s, 9 MB |
 
 A trip's line has to wait for those of the trips that began before it. So while one breaker stays open, `trips`
@@ -127,6 +157,8 @@ crash. The last two lists say where the proofs stop.
   parts and the reads begin. That goes for a pipe too.
 - The scans of each part are taken once each, in order, and never with a time that goes back. A pipe that
   stops inside a scan is a failure.
+- **While a part's scans are being taken, none goes to the command unless the next one's time is accepted.**
+  The last is held back, with its own time and changes.
 
 **Working out the events** (src/breaker.stet, src/timeline.stet)
 - **An unreliable reading never counts as a breaker operating,** and nor does a contradictory one, or the
@@ -168,18 +200,25 @@ crash. The last two lists say where the proofs stop.
 - **The breakers that get a line under NEEDS ATTENTION are exactly those that need it,** going by all of their
   readings and stalls. Each is listed once, in the order of the names.
 
-**Naming the first to trip** (src/leaders.stet, src/trip_report.stet)
+**Naming the first to trip** (src/leaders.stet, src/stirs.stet, src/trip_report.stet)
 - The first trips are all those that began in the earliest scan in which any did. If there's just one, the next
   trips are found in the same way among the other breakers.
 - **No breaker in a tie is said to have tripped first, or next.** Each first or next trip gets one line, with its
   breaker's name. That says "among" and "order unknown" exactly if several are first, or next, and "began in a
   gap" exactly if its trip did. A first trip's line has the time at which it began.
+- Given a breaker's reading in every scan, the scans that are kept for it are those of its first and latest stir.
+- **Going by those, the breakers that may have gone earlier are exactly the others that stirred no later than
+  each first breaker last did,** once each and in the order of the names. Each breaker in such a list gets its line.
+
+**Noticing another recording or list** (src/heads.stet)
+- A check of the bytes by which a file is known passes only if they're all still there.
 
 ## What's checked as it runs
 A failure of one of these would be a bug, and stops the program.
 - The cores hand in a file's parts in order, and all of them.
 - The timeline gets its scans in the order of their times, and the first lists the breakers in order.
 - A trip that's under way gets no event that could only follow a doubtful reading, or a start that wasn't seen.
+- A breaker that's first to trip has stirred.
 
 ## What's only tested
 `report`, `trips` and `changes` are compared with a plain version, in src/plain.tests, on generated recordings.
@@ -190,6 +229,9 @@ For `report` and `changes`, those are divided in many ways. The timeline is also
 - Counting a file's scans from its size, and so noticing that a file stops inside one. The messages,
   INCOMPLETE and the exit codes for damaged input, a read that fails, and a file that shrinks, grows or is
   written over.
+- That a scan which is left out stays out once the run has stopped, and that the last is shown otherwise.
+- Which bytes a recording or a list is known by, and that they're checked after each read. So it's only tested
+  that no answer mixes two, by copying one over the other before each of a run's file operations.
 - The words for the other events and for a change's bits, the rest of a state's line, and the totals. So it's
   only tested that a loss isn't printed or counted as an opening, and that nothing else stands among a scan's
   lines. That a time is written just as the library writes it.
@@ -199,5 +241,7 @@ For `report` and `changes`, those are divided in many ways. The timeline is also
 - The rest of `trips`: that a trip ends in just the scan that it should, the time seen open, the other words of
   each line, the gaps' lines and their places, "None seen." and the totals.
 - With `--first`: that each trip that's named is under TRIPS with the same time, how much later the next one
-  was, the section's heading and place, "None seen.", and that nothing outside the section changes.
-- The `replay` command, which reads a list and writes a file, and so the round trip through text.
+  was, the section's heading and place, "None seen.", and that nothing outside the section changes. That
+  each breaker's stirs get its readings up to the first trip, and that the list they give is the one printed.
+- The `replay` command, which reads a list and writes a file, and so the round trip through text. That it
+  doesn't replace its own list.

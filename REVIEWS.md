@@ -1,5 +1,8 @@
 # Reviews
 
+Nothing below is still open. The three bugs are fixed, and README.md has the owner's rules for a torn scan, a file
+that's written over and a breaker that may have gone earlier. The other questions are settled as the program has them.
+
 ## 2027-01-08, a second review, at e23a71b
 Three bugs, all in how files are read, and each with exit code 0 and no warning. No wrong answer was found for a
 sound recording that stays as it is.
