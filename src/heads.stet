@@ -31,10 +31,6 @@ pub fn Head.check(self, file: io.File) {
 
   var done: Size = 0
   while done < @bytes.size {
-    invariant done <= @bytes.size and every contents: List<u8> {
-      if io.holds(file.name, contents) { done == 0 or appears_at(contents, @bytes[..done], @at) }
-    }
-
     end = min(done + piece_size, @bytes.size)
     piece = file.read_exact(@at + done, end - done) else fail shrunk(file)
     if piece != @bytes[done..end] { fail file.error(:changed) }

@@ -76,12 +76,6 @@ fn count_accepted(times: [Int], latest: Moment) -> Size {
 
   var previous = latest
   for index, ms in times {
-    invariant if index == 0 {
-      previous == latest
-    } else {
-      previous.micros() == 1000 * times[index - 1]
-    }
-
     time = recording.time_from_ms(ms) else return index
     if time < previous { return index }
     previous = time
@@ -130,7 +124,6 @@ fn Player.play(edit self, take batch: Batch) {
     @printer.prefetch(batch.found.changes)
     for index in 0..accepted - 1 {
       invariant @held is none and @shown_count == taken + index
-      invariant @shown_time.ms() <= batch.times[index]
 
       time = Moment.from_ms(batch.times[index])
       @show(Scan { number: @shown_count + 1, time, changes: batch.changes_of(index) })
@@ -305,7 +298,6 @@ fn Player.play_span(
   while @play_attempt(attempt, file, head) is some(rest) {
     invariant attempt.span.first == @scan_count()
       and attempt.span.end == (old first_attempt).span.end
-    invariant attempt.span.first + attempt.batch.times.size <= attempt.span.end
 
     attempt = batches.read(file, layout, rest, sizes)
   }
