@@ -1,18 +1,11 @@
-import ./breaker { Timing }
-import ./changes
-import ./recording { Scan }
+import ./helpers { Scanner, second, short_timing }
 import ./timeline { Timeline }
-
-const timing = Timing { stall_limit: 2s, reclose_window: 3s, gap_limit: 1s }
 
 // Takes one breaker's status byte in each second. Returns its stalls if it needs attention.
 fn listed_stalls(bytes: [u8]) -> Int? {
-  var timeline = Timeline(timing), known = changes.before_first_scan(1), records = [Record {}]
+  var timeline = Timeline(short_timing), scanner = Scanner(1), records = [Record {}]
   for index, byte in bytes {
-    found = changes.plain_extract(known, [byte])
-    changes.replay(edit known, found)
-    step =
-      timeline.add(Scan { number: index + 1, time: Moment.from_seconds(index), changes: found })
+    step = scanner.feed(second(index), [byte], scan => timeline.add(scan))
     update(edit records, timeline.breakers, step)
   }
 

@@ -1,8 +1,4 @@
-import ./helpers { reading_named }
-
-fn second(n: Int) -> Moment { Moment.from_seconds(n) }
-
-const timing = Timing { stall_limit: 2s, reclose_window: 3s, gap_limit: 1s }
+import ./helpers { reading_named, second, short_timing }
 
 // Takes a letter for each second's reading.
 fn events(letters: Str) -> List<Event> {
@@ -10,9 +6,9 @@ fn events(letters: Str) -> List<Event> {
   var breaker = Breaker(first, second(0)), found = List<Event>()
   if first_event(first) is some(event) { found.push(event) }
   for n in 1..letters.size {
-    observed = breaker.observe(reading_named(letters[n]), second(n - 1), second(n), timing)
+    observed = breaker.observe(reading_named(letters[n]), second(n - 1), second(n), short_timing)
     if observed is some(event) { found.push(event) }
-    if breaker.check_stall(second(n), timing.stall_limit) is some(event) { found.push(event) }
+    if breaker.check_stall(second(n), short_timing.stall_limit) is some(event) { found.push(event) }
   }
 
   found

@@ -1,6 +1,18 @@
-// Builds files of scans from README.md's description, with none of the program's code.
+// What the tests of several modules share. The files of scans are built from README.md's
+// description, with none of the program's code.
 import random
+import ./breaker { Timing }
+import ./changes
+import ./recording { Scan }
 import ./status { Reading }
+
+// What a command goes by if it's given no options.
+pub const default_timing = Timing { stall_limit: 1s, reclose_window: 15s, gap_limit: 10s }
+
+// For the tests that have a scan in each second.
+pub const short_timing = Timing { stall_limit: 2s, reclose_window: 3s, gap_limit: 1s }
+
+pub fn second(n: Int) -> Moment { Moment.from_seconds(n) }
 
 // 2027-01-07T09:00:00Z
 pub const start_ms = 1_799_312_400_000
@@ -94,4 +106,24 @@ pub table reading_named(letter: u8) -> Reading {
   'm'  => :trusted(:moving)
   '?'  => :doubtful(:unreliable)
   else => :doubtful(:contradictory)
+}
+
+// Turns status bytes into the scans that a command is given.
+pub type Scanner { known: List<u8>, count: Int = 0 }
+
+pub fn Scanner.new(breaker_count: Size) -> Scanner {
+  Scanner { known: changes.before_first_scan(breaker_count) }
+}
+
+// Passes the next scan to `handle`, and returns what that does.
+pub fn Scanner.feed<R: Owned, E>(
+  edit self,
+  time: Moment,
+  statuses: [u8],
+  handle: fn(Scan) -> R fails E,
+) -> R {
+  found = changes.plain_extract(@known, statuses)
+  changes.replay(edit @known, found)
+  @count += 1
+  handle(Scan { number: @count, time, changes: found })
 }

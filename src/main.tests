@@ -5,7 +5,7 @@ import server/scenarios {
 }
 import sim
 import time
-import ./helpers { any_recording, any_storm, scan_file, start_ms }
+import ./helpers { any_recording, any_storm, default_timing, scan_file, start_ms }
 import ./plain
 
 fn two_breakers() -> List<u8> {
@@ -183,9 +183,8 @@ fn result_of(printed: plain.Printed) -> CommandResult {
 // Runs each command that reads scans on a file, and on a pipe.
 fn expect_plain_answers(file: [u8]) {
   listed = result_of(plain.changes_of(file))
-  timing = Timing { stall_limit: 1s, reclose_window: 15s, gap_limit: 10s }
-  reported = result_of(plain.report_of(file, timing))
-  summed_up = result_of(plain.trips_of(file, timing, 30s))
+  reported = result_of(plain.report_of(file, default_timing))
+  summed_up = result_of(plain.trips_of(file, default_timing, 30s))
   with_tool(() => {
     write_file("scans", file)
     expect run_command("changes scans") == listed
@@ -195,13 +194,12 @@ fn expect_plain_answers(file: [u8]) {
     expect run_command("trips scans") == summed_up
     expect run_command("trips -", input: file) == summed_up
     expect run_command("trips scans --first")
-      == result_of(plain.trips_of(file, timing, 30s, shows_first: true))
+      == result_of(plain.trips_of(file, default_timing, 30s, shows_first: true))
 
     // With this limit, few of the pauses are gaps.
-    expect run_command("report scans --gap 24h")
-      == result_of(plain.report_of(file, Timing { ..timing, gap_limit: 24h }))
-    expect run_command("trips scans --gap 24h")
-      == result_of(plain.trips_of(file, Timing { ..timing, gap_limit: 24h }, 30s))
+    few_gaps = Timing { ..default_timing, gap_limit: 24h }
+    expect run_command("report scans --gap 24h") == result_of(plain.report_of(file, few_gaps))
+    expect run_command("trips scans --gap 24h") == result_of(plain.trips_of(file, few_gaps, 30s))
   })
 }
 

@@ -2,16 +2,13 @@
 import random
 import sim
 import system { FakeDisk, FakeStdin, FakeStdout }
-import ./breaker { Timing }
 import ./change_list { Lister }
-import ./helpers { any_recording, scan_file }
+import ./helpers { any_recording, default_timing, scan_file }
 import ./plain { Printed }
 import ./report { Report }
 
 with Fs, Disk, FileInfo, FileControl = FakeDisk.new(), Stdin = FakeStdin.new([])
 with Stdout = FakeStdout.new()
-
-const timing = Timing { stall_limit: 1s, reclose_window: 15s, gap_limit: 10s }
 
 fn take_printed() -> Text {
   text = Stdout.out.utf8_lossy()
@@ -24,7 +21,7 @@ fn run_command(path: Path?, is_report: Bool, sizes: Sizes) {
   var input = recording.open(path)
   names = recording.read_names(edit input)
   if is_report {
-    print_scans(input, names.count(), Report(names, timing), sizes)
+    print_scans(input, names.count(), Report(names, default_timing), sizes)
   } else {
     print_scans(input, names.count(), Lister(names), sizes)
   }
@@ -55,7 +52,7 @@ test "however a file is divided, it gets the plain version's answers" (seed: u64
   file = any_recording(edit rng, breaker_count, rng.below(30))
   sizes = any_sizes(edit rng, breaker_count)
   expect run_on(file, false, sizes) == plain.changes_of(file)
-  expect run_on(file, true, sizes) == plain.report_of(file, timing)
+  expect run_on(file, true, sizes) == plain.report_of(file, default_timing)
 }
 
 const small_batches = Sizes { read_bytes: 20, min_scans: 1, max_scans: 3 }
@@ -72,7 +69,7 @@ const scan_size = time_size + 1
 // short there gets, but for the reason.
 fn stopped_after(count: Size, file: [u8], is_report: Bool) -> Text {
   cut = (file + [0])[..header_size + count * scan_size + 1]
-  printed = if is_report { plain.report_of(cut, timing) } else { plain.changes_of(cut) }
+  printed = if is_report { plain.report_of(cut, default_timing) } else { plain.changes_of(cut) }
   printed.text.replace("is cut short", "couldn't be read")
 }
 
@@ -82,7 +79,7 @@ test "a time that goes back is damage at any place in a batch, and nothing later
   times[place] = times[place - 1] - 1
   printed = run_on(flapping(times), true, small_batches)
   expect printed.damage == "scan {place + 1} is older than the one before it"
-  expect printed == plain.report_of(flapping(times), timing)
+  expect printed == plain.report_of(flapping(times), default_timing)
 }
 
 test "a file that shrinks is printed as far as it goes, and one that grows as far as it went" {
@@ -109,7 +106,7 @@ test "a file that shrinks is printed as far as it goes, and one that grows as fa
 test "whichever call fails, no scan is skipped or moved, and output that stops early says so" {
   file = flapping(List.filled_by(14, i => 20 * i))
   is_report = each(false, true)
-  expected = if is_report { plain.report_of(file, timing) } else { plain.changes_of(file) }
+  expected = if is_report { plain.report_of(file, default_timing) } else { plain.changes_of(file) }
   endings = List.filled_by(15, count => stopped_after(count, file, is_report))
   simulate(() => {
     printed = run_on(file, is_report, small_batches) catch failure {
@@ -162,7 +159,7 @@ test "a report of a file that's cut during the run says so, and still gives the 
   var input = recording.open("scans")
   names = recording.read_names(edit input)
   Fs.files["scans"] = whole[..whole.size - 1]
-  expect print_scans(input, 1, Report(names, timing)) fails Unreadable { .. }
+  expect print_scans(input, 1, Report(names, default_timing)) fails Unreadable { .. }
   expect take_printed().contains(
     "INCOMPLETE: scan 3 couldn't be read. This report stops at scan 2.\n\nLAST TRUSTWORTHY STATES"
   )
@@ -175,7 +172,7 @@ test "a file that's written over during the run isn't reported as one recording"
 
   // The recorder starts again in the same file, with the breaker open.
   Fs.files["scans"] = scan_file(["A"], [(1000, [1]), (1020, [1]), (1040, [1])])
-  expect print_scans(input, 1, Report(names, timing)) fails Unreadable {
+  expect print_scans(input, 1, Report(names, default_timing)) fails Unreadable {
     error: io.Error { reason: :changed, .. },
   }
 }
@@ -230,7 +227,7 @@ test "a recording that starts at the same time doesn't open the breakers of the 
   var input = recording.open("scans")
   names = recording.read_names(edit input)
   Fs.files["scans"] = scan_file(["BIRCH-1"], [(0, [2]), (20, [1])])
-  expect print_scans(input, 1, Report(names, timing)) fails Unreadable {
+  expect print_scans(input, 1, Report(names, default_timing)) fails Unreadable {
     error: io.Error { reason: :changed, .. },
   }
 
@@ -243,7 +240,7 @@ test "nor does one that's written between the names and the first scan" {
   var input = recording.open("scans")
   names = recording.read_names(edit input)
   Fs.files["scans"] = scan_file(["B".repeat(4085)], [(1000, [2]), (1020, [1])])
-  expect print_scans(input, 1, Report(names, timing)) fails Unreadable {
+  expect print_scans(input, 1, Report(names, default_timing)) fails Unreadable {
     error: io.Error { reason: :changed, .. },
   }
 

@@ -1,22 +1,17 @@
 import random
 import system { FakeStdout }
-import ./changes
+import ./helpers { Scanner, second, short_timing }
 import ./names { Gatherer }
 
 // Takes the status bytes of scans that are a second apart.
 fn report_of(names: [Text], scans: [List<u8>]) -> Text {
   var gatherer = Gatherer()
   for name in names { expect gatherer.add(name) }
-  var report =
-    Report(gatherer.finish(), Timing { stall_limit: 2s, reclose_window: 3s, gap_limit: 1s })
-  var out = Output()
-  var known = changes.before_first_scan(names.size)
+  var report = Report(gatherer.finish(), short_timing)
+  var scanner = Scanner(names.size), out = Output()
   with Stdout = FakeStdout.new() {
     for index, bytes in scans {
-      found = changes.plain_extract(known, bytes)
-      changes.replay(edit known, found)
-      scan = Scan { number: index + 1, time: Moment.from_seconds(index), changes: found }
-      report.add(scan, edit out)
+      scanner.feed(second(index), bytes, scan => report.add(scan, edit out))
     }
 
     report.finish(none, edit out)

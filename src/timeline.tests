@@ -2,7 +2,7 @@
 // looks back through the raw bytes to see what happened.
 import random
 import ./breaker { Sighting }
-import ./changes
+import ./helpers { Scanner }
 import ./status { Fault, State }
 
 data Sample { time: Moment, byte: u8 }
@@ -95,7 +95,7 @@ test "the timeline agrees with the model" (seed: u64, stall: Milliseconds, windo
   }
 
   var rng = random.new(seed), timeline = Timeline(timing), time = Moment.epoch()
-  var known = changes.before_first_scan(count), bytes = List.filled(count, u8(2))
+  var scanner = Scanner(count), bytes = List.filled(count, u8(2))
   var histories = List.filled(count, List<Sample>()), after: Moment? = none
   for number in 1..=40 {
     pause = Duration.from_ms(rng.below(4))  // Two scans may have the same time.
@@ -110,9 +110,7 @@ test "the timeline agrees with the model" (seed: u64, stall: Milliseconds, windo
       }
     }
 
-    found = changes.plain_extract(known, bytes)
-    changes.replay(edit known, found)
-    expect timeline.add(Scan { number, time, changes: found })
+    expect scanner.feed(time, bytes, scan => timeline.add(scan))
       == Step { number, after, time, follows_gap, entries }
     expect timeline.breakers.map(one => one.last_trusted(time)) == histories.map(model_last_trusted)
     after = time

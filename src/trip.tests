@@ -1,20 +1,16 @@
-import ./breaker { Breaker, Timing }
-import ./helpers { reading_named }
+import ./helpers { reading_named, second, short_timing }
 
-fn second(n: Int) -> Moment { Moment.from_seconds(n) }
-
-const timing = Timing { stall_limit: 2s, reclose_window: 3s, gap_limit: 1s }
 const limits = Limits { reset: 2s, reclose_window: 3s }
 
 // Takes a letter for each second's reading of a breaker that has just opened, from the opening on.
 fn summary_of(letters: Str, is_gap_next: Bool = false) -> Summary {
   var breaker = Breaker(reading_named('c'), second(-1))
-  expect breaker.observe(reading_named(letters[0]), second(-1), second(0), timing) == :opened
+  expect breaker.observe(reading_named(letters[0]), second(-1), second(0), short_timing) == :opened
   var trip =
     Trip(Start { breaker: 0, time: second(0), follows_gap: false, is_order_unknown: false })
   for n in 1..letters.size {
-    event = breaker.observe(reading_named(letters[n]), second(n - 1), second(n), timing)
-      else breaker.check_stall(second(n), timing.stall_limit)
+    event = breaker.observe(reading_named(letters[n]), second(n - 1), second(n), short_timing)
+      else breaker.check_stall(second(n), short_timing.stall_limit)
     if event is some(found) and not trip.is_over(second(n - 1), limits.reset) {
       trip.follow(found, second(n - 1), second(n))
     }
