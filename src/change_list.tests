@@ -2,7 +2,7 @@ import random
 import ./helpers { any_recording, scan_file }
 import ./plain
 
-fn replayed(list: [u8]) -> List<u8> {
+pub fn replayed(list: [u8]) -> List<u8> {
   var replayer = Replayer(), file = List<u8>()
   for line in list.lines() { file.append(replayer.add_line(line)) }
   file + replayer.finish()

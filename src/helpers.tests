@@ -3,6 +3,7 @@
 import random
 import ./breaker { Timing }
 import ./changes
+import ./plain
 import ./recording { Scan }
 import ./status { Reading }
 
@@ -17,6 +18,9 @@ pub fn second(n: Int) -> Moment { Moment.from_seconds(n) }
 // 2027-01-07T09:00:00Z
 pub const start_ms = 1_799_312_400_000
 
+// The earliest time that's too late for a scan.
+pub const year_10000_ms = 253_402_300_800_000
+
 // Each scan is its milliseconds after the start, and its status bytes.
 pub fn scan_file(names: [Text], scans: [(Int, List<u8>)]) -> List<u8> {
   var file = copy "BRKSCAN1\n{names.join("\n")}\n\n".bytes
@@ -26,6 +30,21 @@ pub fn scan_file(names: [Text], scans: [(Int, List<u8>)]) -> List<u8> {
   }
 
   file
+}
+
+// Each scan is its milliseconds since 1970, and its status bytes.
+pub fn from_1970(names: [Text], scans: [(Int, List<u8>)]) -> List<u8> {
+  scan_file(names, scans.map(((ms, bytes)) => (ms - start_ms, bytes)))
+}
+
+// What `report` or `changes` prints if only `count` scans of a file can be read. It's what a
+// recording that's cut short there gets, but for the reason.
+pub fn stopped_after(count: Size, file: [u8], is_report: Bool) -> Text {
+  (header, _) = file.cut_bytes("\n\n")
+  scan_size = 8 + header.count(byte => byte == '\n')
+  cut = (file + [0])[..header.size + 2 + count * scan_size + 1]
+  printed = if is_report { plain.report_of(cut, default_timing) } else { plain.changes_of(cut) }
+  printed.text.replace("is cut short", "couldn't be read")
 }
 
 // Names of many lengths, which may be out of order.

@@ -5,7 +5,11 @@ import server/scenarios {
 }
 import sim
 import time
-import ./helpers { any_recording, any_storm, default_timing, scan_file, start_ms }
+import ./change_list { replayed }
+import ./helpers {
+  any_recording, any_storm, default_timing, from_1970, scan_file, start_ms, stopped_after,
+  year_10000_ms,
+}
 import ./plain
 
 fn two_breakers() -> List<u8> {
@@ -60,20 +64,20 @@ test "the scans before any damage are listed, and then it's reported" with scena
   second = "scan 2027-01-07T09:00:00.020Z\n  A open\n"
   out_of_range = "the time of scan 3 isn't in the years 1970 to 9999"
   (ms, bytes, message, shown) = each<(Int, List<u8>, Str, Size)>(
-    (40, [], "scan 3 is cut short", 2),
-    (19, [], "scan 3 is cut short", 2),
-    (19, [1], "scan 3 is older than the one before it", 1),
-    (-1 - start_ms, [1], out_of_range, 1),
-    (253_402_300_800_000 - start_ms, [1], out_of_range, 1),
+    (start_ms + 40, [], "scan 3 is cut short", 2),
+    (start_ms + 19, [], "scan 3 is cut short", 2),
+    (start_ms + 19, [1], "scan 3 is older than the one before it", 1),
+    (-1, [1], out_of_range, 1),
+    (year_10000_ms, [1], out_of_range, 1),
   )
 
+  file = from_1970(["A"], [(start_ms, [2]), (start_ms + 20, [1]), (ms, bytes)])
   listed = [first, second][..shown].join("")
   with_tool(() => {
-    expect run_command("changes -", input: scan_file(["A"], [(0, [2]), (20, [1]), (ms, bytes)]))
-      == CommandResult {
-        ..refusal(message),
-        stdout: "{listed}INCOMPLETE: {message}. This list stops at scan {shown}.\n",
-      }
+    expect run_command("changes -", input: file) == CommandResult {
+      ..refusal(message),
+      stdout: "{listed}INCOMPLETE: {message}. This list stops at scan {shown}.\n",
+    }
   })
 }
 
@@ -204,9 +208,7 @@ fn expect_plain_answers(file: [u8]) {
 }
 
 test "the storm gets the plain version's answers" with scenarios {
-  var replayer = change_list.Replayer(), file = List<u8>()
-  for line in storm.lines() { file.append(replayer.add_line(line)) }
-  expect_plain_answers(file + replayer.finish())
+  expect_plain_answers(replayed(storm))
 }
 
 test "any recording gets the plain version's answers" (seed: u64) with scenarios {
@@ -270,10 +272,10 @@ test "a replay that's refused doesn't send a whole recording down a pipe" with s
   })
 }
 
-// Replays a list of changes, and reports on the recording.
-fn report_on(list: Str, options: Str = "") -> CommandResult {
+// Replays a list of changes as the file "scans", and runs a command on that.
+fn run_on_list(command: Str, list: Str, options: Str = "") -> CommandResult {
   expect run_command("replay - -o scans", input: list) == CommandResult {}
-  run_command("report scans {options}")
+  run_command("{command} scans {options}")
 }
 
 const quiet = """
@@ -289,7 +291,7 @@ const quiet = """
 
 test "an hour with no scans isn't reported as an hour in which nothing happened" with scenarios {
   with_tool(() => {
-    expect report_on(quiet) == CommandResult {
+    expect run_on_list("report", quiet) == CommandResult {
       stdout: """
         TIMELINE
         GAP: no scans for 3599.98s, between 2027-01-07T09:00:00.020Z and 2027-01-07T10:00:00.000Z
@@ -314,12 +316,15 @@ test "an hour with no scans isn't reported as an hour in which nothing happened"
 
 test "--gap sets the longest pause that isn't a gap, and has to be above 0" with scenarios {
   with_tool(() => {
-    expect report_on(quiet, "--gap 3599.98s").stdout.starts_with("TIMELINE\nNothing happened.\n")
-    expect report_on(quiet, "--gap 3599.979s").stdout.ends_with("  gaps in the recording   1\n")
-    expect report_on(quiet, "--gap 1us").stdout.ends_with("  gaps in the recording   5\n")
-    expect report_on(quiet, "--gap 0s")
+    expect run_on_list("report", quiet, "--gap 3599.98s").stdout
+      .starts_with("TIMELINE\nNothing happened.\n")
+    expect run_on_list("report", quiet, "--gap 3599.979s").stdout
+      .ends_with("  gaps in the recording   1\n")
+    expect run_on_list("report", quiet, "--gap 1us").stdout
+      .ends_with("  gaps in the recording   5\n")
+    expect run_on_list("report", quiet, "--gap 0s")
       == CommandResult { exit_code: 2, stderr: "breakers: --gap has to be above 0 (see --help)\n" }
-    expect report_on(quiet, "--gap -1s") == CommandResult {
+    expect run_on_list("report", quiet, "--gap -1s") == CommandResult {
       exit_code: 2,
       stderr: "breakers: --gap has to be a length of time, such as 250ms, 30s or 1h30m (see --help)\n",
     }
@@ -344,7 +349,7 @@ const outage = """
 
 test "a breaker that may have been open for an hour hasn't reclosed automatically" with scenarios {
   with_tool(() => {
-    expect report_on(outage) == CommandResult {
+    expect run_on_list("report", outage) == CommandResult {
       stdout: """
         TIMELINE
         GAP: no scans for 3600s, between 2027-01-07T09:00:00.100Z and 2027-01-07T10:00:00.100Z
@@ -377,7 +382,7 @@ test "a breaker that may have been open for an hour hasn't reclosed automaticall
 
 test "a pause that --gap allows doesn't hide the time of an opening" with scenarios {
   with_tool(() => {
-    expect report_on(outage, "--gap 1h") == CommandResult {
+    expect run_on_list("report", outage, "--gap 1h") == CommandResult {
       stdout: """
         TIMELINE
         scan 3, between 2027-01-07T09:00:00.100Z and 2027-01-07T10:00:00.100Z
@@ -434,7 +439,7 @@ const mixed = """
 test "the window and the time for a stall run on through a gap, unless it hides the opening"
     with scenarios {
   with_tool(() => {
-    expect report_on(mixed) == CommandResult {
+    expect run_on_list("report", mixed) == CommandResult {
       stdout: """
         TIMELINE
         scan 2, between 2027-01-07T09:00:00.000Z and 2027-01-07T09:00:00.100Z (order unknown)
@@ -474,11 +479,6 @@ test "the window and the time for a stall run on through a gap, unless it hides 
         """,
     }
   })
-}
-
-fn trips_in(list: Str, options: Str = "") -> CommandResult {
-  expect run_command("replay - -o scans", input: list) == CommandResult {}
-  run_command("trips scans {options}")
 }
 
 const long_storm = """
@@ -554,7 +554,7 @@ const long_storm_trips = """
 
 test "trips gives each trip its outcome, and lists what needs attention" with scenarios {
   with_tool(() => {
-    expect trips_in(long_storm) == CommandResult { stdout: long_storm_trips }
+    expect run_on_list("trips", long_storm) == CommandResult { stdout: long_storm_trips }
   })
 }
 
@@ -564,8 +564,9 @@ test "--reset and --reclose change the outcomes, and --reset has to be above 0" 
     .replace("unfinished, last seen closed", "restored automatically")
     .replace("restored automatically  1", "restored automatically  3")
   with_tool(() => {
-    expect trips_in(long_storm, "--reset 500ms --reclose 20s") == CommandResult { stdout: changed }
-    expect trips_in(long_storm, "--reset 0s") == CommandResult {
+    expect run_on_list("trips", long_storm, "--reset 500ms --reclose 20s")
+      == CommandResult { stdout: changed }
+    expect run_on_list("trips", long_storm, "--reset 0s") == CommandResult {
       exit_code: 2,
       stderr: "breakers: --reset has to be above 0 (see --help)\n",
     }
@@ -617,7 +618,7 @@ const dropouts = """
 
 test "a trip ends before a gap, or a reading that can't be trusted" with scenarios {
   with_tool(() => {
-    expect trips_in(dropouts, "--reset 5s") == CommandResult {
+    expect run_on_list("trips", dropouts, "--reset 5s") == CommandResult {
       stdout: """
         TRIPS
           2027-01-07T09:00:01.000Z  ALDER-1  2 openings, seen open for 17s: LOCKED OUT, then a gap
@@ -644,7 +645,7 @@ test "a trip ends before a gap, or a reading that can't be trusted" with scenari
 }
 
 test "a quiet recording has no trips, and its spare needs no attention" with scenarios {
-  file = scan_file(["ALDER-1", "TIE-1"], [(-start_ms, [2, 1]), (100 - start_ms, [2, 1])])
+  file = from_1970(["ALDER-1", "TIE-1"], [(0, [2, 1]), (100, [2, 1])])
   with_tool(() => {
     expect run_command("trips -", input: file) == CommandResult {
       stdout: """
@@ -666,7 +667,7 @@ test "a quiet recording has no trips, and its spare needs no attention" with sce
 }
 
 test "the trips of a damaged recording end with its last sound scan" with scenarios {
-  file = scan_file(["ALDER-1"], [(-start_ms, [2]), (100 - start_ms, [1]), (120 - start_ms, [])])
+  file = from_1970(["ALDER-1"], [(0, [2]), (100, [1]), (120, [])])
   with_tool(() => {
     expect run_command("trips -", input: file) == CommandResult {
       ..refusal("scan 3 is cut short"),
@@ -692,7 +693,7 @@ test "the trips of a damaged recording end with its last sound scan" with scenar
 
 test "gaps are shown even if there's no trip" with scenarios {
   with_tool(() => {
-    expect trips_in(quiet).stdout.starts_with("""
+    expect run_on_list("trips", quiet).stdout.starts_with("""
       TRIPS
       GAP: no scans for 3599.98s, between 2027-01-07T09:00:00.020Z and 2027-01-07T10:00:00.000Z
       GAP: no scans for 10.001s, between 2027-01-07T10:00:10.020Z and 2027-01-07T10:00:20.021Z
@@ -766,7 +767,7 @@ const cascade = """
 test "--first names the first two breakers to trip, and not one that stalled or changed unseen"
     with scenarios {
   with_tool(() => {
-    expect trips_in(cascade, "--first") == CommandResult {
+    expect run_on_list("trips", cascade, "--first") == CommandResult {
       stdout: """
         TRIPS
           2027-01-07T09:00:01.000Z  ELM-1       1 opening, seen open for 500ms: unfinished, last seen closed
@@ -826,7 +827,7 @@ const again = """
 
 test "--first passes over the first breaker's later trips" with scenarios {
   with_tool(() => {
-    expect trips_in(again, "--first --reset 5s") == CommandResult {
+    expect run_on_list("trips", again, "--first --reset 5s") == CommandResult {
       stdout: """
         TRIPS
           2027-01-07T09:00:01.000Z  BIRCH-1  1 opening, seen open for 500ms: restored automatically
@@ -853,7 +854,7 @@ test "--first passes over the first breaker's later trips" with scenarios {
 }
 
 test "--first names nobody in a recording with no trip" with scenarios {
-  file = scan_file(["ALDER-1", "TIE-1"], [(-start_ms, [2, 1]), (100 - start_ms, [2, 1])])
+  file = from_1970(["ALDER-1", "TIE-1"], [(0, [2, 1]), (100, [2, 1])])
   with_tool(() => {
     expect run_command("trips - --first", input: file) == CommandResult {
       stdout: """
@@ -879,10 +880,7 @@ test "--first names nobody in a recording with no trip" with scenarios {
 
 // BIRCH-1 opens at 100 ms, and `last` is the scan at 120 ms.
 fn birch_opens(last: List<u8>) -> List<u8> {
-  scan_file(
-    ["ALDER-1", "BIRCH-1"],
-    [(-start_ms, [2, 2]), (100 - start_ms, [2, 1]), (120 - start_ms, last)],
-  )
+  from_1970(["ALDER-1", "BIRCH-1"], [(0, [2, 2]), (100, [2, 1]), (120, last)])
 }
 
 test "--first goes by the sound scans of a damaged recording" with scenarios {
@@ -1026,11 +1024,6 @@ test "what --first says of a breaker doesn't depend on the order of the names" (
   })
 }
 
-// Each scan is its milliseconds since 1970, and its status bytes.
-fn from_1970(names: [Text], scans: [(Int, List<u8>)]) -> List<u8> {
-  scan_file(names, scans.map(((ms, bytes)) => (ms - start_ms, bytes)))
-}
-
 test "a scan in which the recorder stopped, and then went on, opens no breaker" with scenarios {
   restart = start_ms + 1025
   file = from_1970(
@@ -1129,16 +1122,19 @@ test "nothing in an answer comes from the scan before one whose time is refused"
     with scenarios {
   var rng = random.new(seed)
   names: List<Text> = ["A", "B", "C"]
-  sound =
-    List.filled_by(rng.below(6), i => (500 * i, List.filled_by(3, _ => u8(1) << rng.below(4))))
-  suspect_ms = 3000 + rng.below(20_000)
-  refused_ms = [suspect_ms - 1, -1 - start_ms, 253_402_300_800_000 - start_ms][rng.below(3)]
-  rest = [suspect_ms, refused_ms, 30_000][..2 + rng.below(2)].map(ms => (ms, rng.bytes(3)))
-  file = scan_file(names, sound + rest)
+  sound = List.filled_by(
+    rng.below(6),
+    i => (start_ms + 500 * i, List.filled_by(3, _ => u8(1) << rng.below(4))),
+  )
+  suspect_ms = start_ms + 3000 + rng.below(20_000)
+  refused_ms = [suspect_ms - 1, -1, year_10000_ms][rng.below(3)]
+  rest =
+    [suspect_ms, refused_ms, start_ms + 30_000][..2 + rng.below(2)].map(ms => (ms, rng.bytes(3)))
+  file = from_1970(names, sound + rest)
   with_tool(() => {
     write_file("scans", file)
     for command in ["report", "trips --first", "changes"] {
-      expected = run_command("{command} -", input: scan_file(names, sound))
+      expected = run_command("{command} -", input: from_1970(names, sound))
       result = run_command("{command} scans")
       expect result.exit_code == 1
       expect without_incomplete(result.stdout) == without_incomplete(expected.stdout)
@@ -1374,8 +1370,9 @@ fn Steady.file(self) -> List<u8> {
 fn Steady.is_listed(self, exit_code: Int?, stdout: [u8]) -> Bool {
   if exit_code == 0 { return stdout == plain.changes_of(@file()).text.bytes }
   for scan_count in 0..=@scan_count {
-    cut = plain.changes_of(Steady { ..self, scan_count }.file() + [0]).text
-    if stdout == cut.replace("is cut short", "couldn't be read").bytes { return exit_code == 2 }
+    if stdout == stopped_after(scan_count, @file(), is_report: false).bytes {
+      return exit_code == 2
+    }
   }
 
   false

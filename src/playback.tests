@@ -3,7 +3,7 @@ import random
 import sim
 import system { FakeDisk, FakeStdin, FakeStdout }
 import ./change_list { Lister }
-import ./helpers { any_recording, default_timing, scan_file }
+import ./helpers { any_recording, default_timing, scan_file, stopped_after }
 import ./plain { Printed }
 import ./report { Report }
 
@@ -64,14 +64,6 @@ fn flapping(times: [Int]) -> List<u8> {
 
 const header_size = 12
 const scan_size = time_size + 1
-
-// What's printed if only `count` scans of one breaker can be read. It's what a recording that's cut
-// short there gets, but for the reason.
-fn stopped_after(count: Size, file: [u8], is_report: Bool) -> Text {
-  cut = (file + [0])[..header_size + count * scan_size + 1]
-  printed = if is_report { plain.report_of(cut, default_timing) } else { plain.changes_of(cut) }
-  printed.text.replace("is cut short", "couldn't be read")
-}
 
 test "a time that goes back is damage at any place in a batch, and nothing later is printed" {
   var times = List.filled_by(10, i => 20 * i)
