@@ -1,4 +1,5 @@
-// These tests run the real main on a simulated machine.
+// Runs the real main on a simulated machine. This file has the tests of the command line, and the
+// helpers for those in end_to_end/, where each subject has a file.
 import server/scenarios { CommandResult, run_command, start_command }
 import ./helpers { scan_file }
 
@@ -14,6 +15,12 @@ pub fn refusal(message: Str) -> CommandResult {
   CommandResult { exit_code: 1, stderr: "breakers: {message}\n" }
 }
 
+// Replays a list of changes as the file "scans", and runs a command on that.
+pub fn run_on_list(command: Str, list: Str, options: Str = "") -> CommandResult {
+  expect run_command("replay - -o scans", input: list) == CommandResult {}
+  run_command("{command} scans {options}")
+}
+
 pub const two_breakers_changes = """
   scan 2027-01-07T09:00:00.000Z (order unknown)
     A closed
@@ -24,13 +31,7 @@ pub const two_breakers_changes = """
 
   """
 
-test "changes lists every scan, and only the bits that matter" with scenarios {
-  with_tool(() => {
-    expect run_command("changes in") == CommandResult { stdout: two_breakers_changes }
-    expect run_command("changes -", input: two_breakers())
-      == CommandResult { stdout: two_breakers_changes }
-  })
-}
+pub const storm: [u8] = embed "../examples/storm.txt"
 
 test "a missing file, a wrong command and help" with scenarios {
   with_tool(() => {
@@ -47,24 +48,4 @@ test "a reader that goes away ends the tool with 141" with scenarios {
     process.close_output()
     expect process.wait_for_exit(1m) == 141
   })
-}
-
-pub const storm: [u8] = embed "../examples/storm.txt"
-
-const storm_report: [u8] = embed "../examples/storm.report"
-
-test "the storm's report, and how the options change it" with scenarios {
-  with_tool(() => {
-    expect run_command("replay - -o storm", input: storm) == CommandResult {}
-    expect run_command("report storm") == CommandResult { stdout: storm_report.utf8_lossy() }
-    expect run_command("report storm --reclose 499ms").stdout.contains("ALDER-1  CLOSED\n")
-    expect run_command("report storm --stall 1001ms").stdout.contains("still moving after 1.1s\n")
-    expect run_command("report storm --stall 0s").exit_code == 2
-  })
-}
-
-// Replays a list of changes as the file "scans", and runs a command on that.
-pub fn run_on_list(command: Str, list: Str, options: Str = "") -> CommandResult {
-  expect run_command("replay - -o scans", input: list) == CommandResult {}
-  run_command("{command} scans {options}")
 }
