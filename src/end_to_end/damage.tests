@@ -25,6 +25,13 @@ test "a bad header is refused" with scenarios {
   })
 }
 
+test "a name that's repeated out of order is refused, though a sound scan follows" with scenarios {
+  file = from_1970(["B", "A", "B"], [(0, [2, 2, 2])])
+  with_tool(() => {
+    expect run_command("trips -", input: file) == refusal("two breakers are named B")
+  })
+}
+
 test "a damaged byte gives a report or a message, and never a panic" (position: u16, new_byte: u8)
     with scenarios {
   var file = two_breakers()

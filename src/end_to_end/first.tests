@@ -208,6 +208,51 @@ test "--first knows the order of two scans that have the same time" with scenari
   })
 }
 
+test "two breakers may share the next place at the very time of the first" with scenarios {
+  file = from_1970(
+    ["A", "B", "C", "D"],
+    [
+      (0, [2, 2, 2, 2]),
+      (10, [2, 1, 2, 2]),
+      (10, [1, 1, 1, 2]),
+      (20, [1, 1, 1, 4]),
+      (60, [1, 1, 1, 4]),
+      (70, [1, 1, 1, 8]),
+      (80, [1, 1, 1, 4]),
+      (120, [1, 1, 1, 4]),
+      (127, [1, 1, 1, 2]),
+    ],
+  )
+  with_tool(() => {
+    expect run_command("trips - --first --stall 40ms", input: file) == CommandResult {
+      stdout: """
+        TRIPS
+          1970-01-01T00:00:00.010Z  B  1 opening, seen open for 117ms: unfinished, last seen open
+          1970-01-01T00:00:00.010Z  A  1 opening, seen open for 117ms: unfinished, last seen open (order unknown)
+          1970-01-01T00:00:00.010Z  C  1 opening, seen open for 117ms: unfinished, last seen open (order unknown)
+
+        NEEDS ATTENTION, as of 1970-01-01T00:00:00.127Z
+          A  open since 1970-01-01T00:00:00.010Z
+          B  open since 1970-01-01T00:00:00.010Z
+          C  open since 1970-01-01T00:00:00.010Z
+          D  closed since 1970-01-01T00:00:00.127Z; 2 stalls
+
+        FIRST TO TRIP
+          B tripped first, at 1970-01-01T00:00:00.010Z
+          A was among the next to trip, 0s later (order unknown)
+          C was among the next to trip, 0s later (order unknown)
+
+        TOTALS, for 4 breakers in 9 scans
+          trips                   3
+          restored automatically  0
+          locked out              0
+          needing attention       4
+
+        """,
+    }
+  })
+}
+
 test "--first knows the next breaker, though the first trips again in its scan" with scenarios {
   with_tool(() => {
     expect leader_lines([(100, [1, 2, 2]), (200, [2, 2, 2]), (300, [2, 2, 2]), (400, [1, 1, 2])])

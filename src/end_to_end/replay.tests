@@ -1,7 +1,8 @@
 // `replay`, and the round trip from a recording to its list and back.
 import random
 import server/scenarios {
-  CommandResult, check_all_or_nothing, read_file_bytes, run_command, start_command,
+  CommandResult, check_all_or_nothing, read_file, read_file_bytes, run_command, start_command,
+  write_file,
 }
 import ../helpers { any_recording, scan_file }
 import ../main { refusal, two_breakers, two_breakers_changes, with_tool }
@@ -39,6 +40,21 @@ test "a replay that's refused leaves the output alone" with scenarios {
     expect run_command("replay in -o ./in")
       == CommandResult { exit_code: 2, stderr: "breakers: --out is the input\n" }
     expect read_file_bytes("in") == two_breakers()
+  })
+}
+
+test "a sound list isn't replaced by its replay, nor that by a list that's cut short"
+    with scenarios {
+  cut = "scan 2027-01-07T09:00:00.000Z\n  A closed\nscan 2027-01-07T09:00:00.020Z\n  A open"
+  with_tool(() => {
+    write_file("list", two_breakers_changes)
+    expect run_command("replay list -o scans") == CommandResult {}
+    expect run_command("replay list -o ./list")
+      == CommandResult { exit_code: 2, stderr: "breakers: --out is the input\n" }
+    expect read_file("list") == two_breakers_changes
+    expect run_command("replay - -o scans", input: cut)
+      == refusal("line 4: this line has no newline, so the list may have been cut short")
+    expect run_command("changes scans") == CommandResult { stdout: two_breakers_changes }
   })
 }
 
