@@ -5,10 +5,11 @@
 //       BIRCH-2 closed+unreliable
 import time
 import ./changes { Change }
+import ./inputs { Damage, Input }
 import ./names { Names }
 import ./output { Output }
 import ./playback { Printer }
-import ./recording { Damage, Input, Scan }
+import ./recording { Scan }
 import ./stamps { Stamper }
 import ./status { Bits }
 

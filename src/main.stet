@@ -4,8 +4,9 @@ import io
 import system
 import ./breaker { Timing }
 import ./change_list
+import ./inputs { Damage, Input, Unreadable }
 import ./playback
-import ./recording { Damage, Input, Unreadable }
+import ./recording
 import ./report { Report }
 import ./trip_report { TripReport }
 
@@ -64,7 +65,7 @@ fn print_changes(take input: Input) {
 // A mistake in the list leaves `out` alone, since a part of a recording would look like a whole
 // one.
 fn save_replay(list: cli.FileOrDash, out: Path) {
-  var input = recording.open(list.path())
+  var input = inputs.open(list.path())
   if input.stat() is some(source) and io.stat(out) is some(existing) {
     if source.is_same_file(existing) { fail WouldOverwrite {} }
   }
@@ -84,10 +85,10 @@ fn save_replay(list: cli.FileOrDash, out: Path) {
 
 fn run(command: Command) {
   match command {
-    :report(scans, thresholds) => print_report(recording.open(scans.path()), thresholds)
+    :report(scans, thresholds) => print_report(inputs.open(scans.path()), thresholds)
     :trips(scans, thresholds, options) =>
-      print_trips(recording.open(scans.path()), thresholds, options)
-    :changes(scans) => print_changes(recording.open(scans.path()))
+      print_trips(inputs.open(scans.path()), thresholds, options)
+    :changes(scans) => print_changes(inputs.open(scans.path()))
     :replay(list, options) => save_replay(list, options.out.path())
   }
 }

@@ -4,8 +4,9 @@ import io
 import ./batches { Attempt, Batch, Layout, Sizes, Span }
 import ./changes { Change, is_in_order }
 import ./heads { Head }
+import ./inputs { Damage, Input, Unreadable }
 import ./output { Output }
-import ./recording { Damage, Input, Scan, Unreadable, time_size }
+import ./recording { Scan, time_size }
 
 // What a command makes of the scans.
 pub trait Printer {

@@ -18,7 +18,7 @@ fn take_printed() -> Text {
 
 // Reads standard input if there's no path.
 fn run_command(path: Path?, is_report: Bool, sizes: Sizes) {
-  var input = recording.open(path)
+  var input = inputs.open(path)
   names = recording.read_names(edit input)
   if is_report {
     print_scans(input, names.count(), Report(names, default_timing), sizes)
@@ -78,7 +78,7 @@ test "a file that shrinks is printed as far as it goes, and one that grows as fa
   whole = flapping(List.filled_by(10, i => 20 * i))
   new_size = each(header_size..whole.size + 10)
   Fs.files["scans"] = whole
-  var input = recording.open("scans")
+  var input = inputs.open("scans")
   names = recording.read_names(edit input)
   Fs.files["scans"] = (whole + whole)[..new_size]
   if new_size < whole.size {
@@ -148,7 +148,7 @@ test "wherever a pipe fails, the scans before that are printed, and the output s
 test "a report of a file that's cut during the run says so, and still gives the last states" {
   whole = flapping([0, 20, 40])
   Fs.files["scans"] = whole
-  var input = recording.open("scans")
+  var input = inputs.open("scans")
   names = recording.read_names(edit input)
   Fs.files["scans"] = whole[..whole.size - 1]
   expect print_scans(input, 1, Report(names, default_timing)) fails Unreadable { .. }
@@ -159,7 +159,7 @@ test "a report of a file that's cut during the run says so, and still gives the 
 
 test "a file that's written over during the run isn't reported as one recording" {
   Fs.files["scans"] = scan_file(["A"], [(0, [2]), (20, [2]), (40, [2])])
-  var input = recording.open("scans")
+  var input = inputs.open("scans")
   names = recording.read_names(edit input)
 
   // The recorder starts again in the same file, with the breaker open.
@@ -201,7 +201,7 @@ test "whenever another recording is written over a file, only the first one is p
   }
 
   Fs.files["scans"] = file
-  var input = recording.open("scans")
+  var input = inputs.open("scans")
   names = recording.read_names(edit input)
   count = 1 + rng.below(scan_count)
   overwriter = Overwriter { lister: Lister(names), count, contents: other }
@@ -216,7 +216,7 @@ test "whenever another recording is written over a file, only the first one is p
 
 test "a recording that starts at the same time doesn't open the breakers of the one before it" {
   Fs.files["scans"] = scan_file(["ALDER-1"], [(0, [2]), (20, [2])])
-  var input = recording.open("scans")
+  var input = inputs.open("scans")
   names = recording.read_names(edit input)
   Fs.files["scans"] = scan_file(["BIRCH-1"], [(0, [2]), (20, [1])])
   expect print_scans(input, 1, Report(names, default_timing)) fails Unreadable {
@@ -229,7 +229,7 @@ test "a recording that starts at the same time doesn't open the breakers of the 
 test "nor does one that's written between the names and the first scan" {
   // This name fills the first read.
   Fs.files["scans"] = scan_file(["A".repeat(4085)], [(0, [2]), (20, [2])])
-  var input = recording.open("scans")
+  var input = inputs.open("scans")
   names = recording.read_names(edit input)
   Fs.files["scans"] = scan_file(["B".repeat(4085)], [(1000, [2]), (1020, [1])])
   expect print_scans(input, 1, Report(names, default_timing)) fails Unreadable {

@@ -1,10 +1,11 @@
 // The account that the control room reads: a timeline, each breaker's state, and the totals.
 import ./breaker { Breaker, Event, Sighting, Timing }
 import ./changes { Change }
+import ./inputs { Damage }
 import ./names { Names }
 import ./output { Output }
 import ./playback { Printer }
-import ./recording { Damage, Scan }
+import ./recording { Scan }
 import ./stamps { Stamper }
 import ./status { Fault, State }
 import ./timeline { Entry, Step, Timeline }

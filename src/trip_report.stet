@@ -2,11 +2,12 @@
 import ./attention { Look, Record }
 import ./breaker { Timing }
 import ./changes { Change }
+import ./inputs { Damage }
 import ./leaders { Leaders }
 import ./names { Names }
 import ./output { Output }
 import ./playback { Printer }
-import ./recording { Damage, Scan }
+import ./recording { Scan }
 import ./report { add_gap, add_name, add_state, fault_text }
 import ./stamps { Stamper }
 import ./stirs { Stirs }
