@@ -3,7 +3,7 @@ part proofs/batches
 
 import io
 import ./changes { Change, Extracted, bits_before, bits_of, differences, is_in_order, statuses_of }
-import ./heads { shrunk }
+import ./inputs { shrunk }
 import ./recording { time_size }
 import ./status { relevant }
 
@@ -117,13 +117,16 @@ pub data Sizes {
   enough_changes: Size where it > 0 = 64 * 1024,
 }
 
-// The file's head is checked once for each batch, so a batch has to be worth much more than that.
-pub fn Sizes.for_head(head_size: Size) -> Sizes {
+// A scan, or a change, is taken to be as much work as reading this many bytes.
+const bytes_per_item = 256
+
+// The usual sizes, raised so that no limit ends a batch before it's worth reading this many bytes.
+pub fn Sizes.worth(bytes: Size) -> Sizes {
   usual = Sizes {}
   Sizes {
-    batch_bytes: max(usual.batch_bytes, 16 * head_size),
-    max_scans: max(usual.max_scans, head_size / 16),
-    enough_changes: max(usual.enough_changes, head_size / 16),
+    batch_bytes: max(usual.batch_bytes, bytes),
+    max_scans: max(usual.max_scans, bytes / bytes_per_item),
+    enough_changes: max(usual.enough_changes, bytes / bytes_per_item),
   }
 }
 

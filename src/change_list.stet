@@ -5,7 +5,7 @@
 //       BIRCH-2 closed+unreliable
 import time
 import ./changes { Change }
-import ./inputs { Damage, Input }
+import ./inputs { Damage }
 import ./names { Names }
 import ./output { Output }
 import ./playback { Printer }
@@ -105,26 +105,6 @@ fn parse_time(text: [u8]) -> Moment? {
   moment = try time.parse(text)
   if time.format_ms(moment).bytes != text { return none }
   recording.time_from_ms(moment.ms())
-}
-
-const byte_order_mark = "\u{feff}"
-
-// A list's head runs to the word that starts its second scan, which shows that the first has ended.
-pub fn buffer_head(edit input: Input) -> Size {
-  _ = input.fill(byte_order_mark.size)
-  has_mark = input.reader.buffered().starts_with(byte_order_mark)
-  var start: Size = if has_mark { byte_order_mark.size } else { 0 }, has_begun = false
-  while input.buffer_line(start) is some(size) {
-    initial = input.reader.buffered()[start]
-    if initial != '#' and not initial.is_space() {
-      if has_begun { return start + min(size, "scan".size) }
-      has_begun = true
-    }
-
-    start = min(start + size + 1, input.reader.buffered().size)
-  }
-
-  start
 }
 
 // Turns a list of changes back into a file of scans, a line at a time.

@@ -8,12 +8,12 @@ test "a head is found wherever it starts, and a change to either end of it is no
   var contents = concat([".".repeat(at), bytes, each("", "more")])
   Fs.files["w"] = contents
   file = io.open("w")
-  head = find(file, bytes)
+  head = find_head(file, bytes)
   expect head.at == at
   head.check(file)
 
   contents[at + each(0, bytes.size - 1)] = '.'
   Fs.files["w"] = contents
   expect head.check(file) fails io.Error { reason: :changed, .. }
-  expect find(file, bytes) fails io.Error { reason: :changed, .. }
+  expect find_head(file, bytes) fails io.Error { reason: :changed, .. }
 }

@@ -1,6 +1,9 @@
-// Opens a recording or a list of changes, and buffers it.
+// Opens a recording or a list of changes, and buffers it. heads.stet has the part that notices if
+// it's written over meanwhile.
+part heads
+
 import io
-import ./heads { Head }
+import ./recording
 
 // The input was read, and isn't what it should be.
 pub data Damage { message: Text }
@@ -10,7 +13,11 @@ pub data Unreadable { error: io.Error }
 
 // An open recording or list. `file` is what `reader` reads, unless that's a pipe on standard input.
 // `head` is empty until it has been noted, and always for a pipe, which can't be written over.
-pub data Input { reader: io.Reader, file: io.File?, head: Head = Head {} }
+pub type Input {
+  pub reader: io.Reader,
+  pub readonly file: io.File?,
+  pub readonly head: Head = Head {},
+}
 
 // Opens standard input if there's no path.
 pub fn open(path: Path?) -> Input {
@@ -45,53 +52,11 @@ pub fn Input.stat(self) -> io.Stat? {
 pub inline fn Input.fill(edit self, size: Size) -> Int {
   claim if succeeds { result == @reader.buffered().size }
 
-  // A check reads the whole head, so at least as much is read between two of them. All of a stream
-  // comes this way, so that's read further ahead.
   has_to_read = @reader.buffered().size < size
-  wanted = if has_to_read {
-    max(size, @head.bytes.size * if @reader.size() is none { 4 } else { 1 })
-  } else {
-    size
-  }
-
+  wanted = if has_to_read { max(size, @min_read_bytes()) } else { size }
   count = @reader.fill(wanted) catch error { fail Unreadable { error } }
   if has_to_read { @check_head() }
   count
-}
-
-fn Input.check_head(self) {
-  file = @file else return
-  @head.check(file) catch error { fail Unreadable { error } }
-}
-
-// Notes the head of a file of which nothing has been read. `measure` buffers it, and gives its
-// size.
-pub fn Input.note_head(edit self, measure: fn(edit Input) -> Size fails Unreadable) {
-  if @file is none and @stat() is not none {
-    // We may have been handed a file that we couldn't open ourselves. That's read as a pipe is.
-    behind = io.open("/dev/stdin") catch error {
-      if error.reason is :denied { return }
-      fail Unreadable { error }
-    }
-
-    size = measure(edit self)
-    @head = heads.find(behind, @reader.buffered()[..size]) catch error { fail Unreadable { error } }
-    @file = behind
-  }
-
-  while @reader.size() is some(file_size) {
-    head_size = measure(edit self)
-    if head_size <= @head.bytes.size { return }
-    @head = Head { bytes: @reader.buffered()[..head_size] }
-    @check_head()
-
-    // The reader's size was taken before the head was known, so it may be another input's.
-    file = @file else return
-    size_now = file.size() catch error { fail Unreadable { error } }
-    if size_now < file_size { fail Unreadable { error: heads.shrunk(file) } }
-    if size_now == file_size { return }
-    @reader = file.reader()
-  }
 }
 
 // Reads until the line at `start` in the buffer is whole, and returns its size, or none at the end
@@ -105,3 +70,6 @@ pub fn Input.buffer_line(edit self, start: Size = 0) -> Size? {
 
   if searched > start { searched - start } else { none }
 }
+
+// This is what an io.Reader says of a file that has become shorter since it was opened.
+pub fn shrunk(file: io.File) -> io.Error { file.error(:busy) }

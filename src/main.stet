@@ -70,7 +70,7 @@ fn save_replay(list: cli.FileOrDash, out: Path) {
     if source.is_same_file(existing) { fail WouldOverwrite {} }
   }
 
-  input.note_head(change_list.buffer_head)
+  input.note_head(:list)
   var replayer = change_list.Replayer()
   io.save_or_print(out, add => {
     while input.buffer_line() is some(size) {

@@ -3,8 +3,7 @@ import cores
 import io
 import ./batches { Attempt, Batch, Layout, Sizes, Span }
 import ./changes { Change, is_in_order }
-import ./heads { Head }
-import ./inputs { Damage, Input, Unreadable }
+import ./inputs { Damage, Head, Input, Unreadable }
 import ./output { Output }
 import ./recording { Scan, time_size }
 
@@ -209,7 +208,7 @@ pub fn print_scans<P: Printer + Owned>(
       and player.scan_count() == 1
       and layout.start <= size - scan_size {
     scan_count = (size - layout.start) / scan_size
-    chosen = sizes else Sizes.for_head(input.head.bytes.size)
+    chosen = sizes else Sizes.worth(input.head.min_batch_bytes())
     player = play_file(opened, input.head, layout, scan_count, chosen, player)
     if player.scan_count() != scan_count { panic("the spans should have covered the file") }
     player.finish((size - layout.start) % scan_size)

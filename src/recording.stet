@@ -8,8 +8,8 @@ import ./inputs { Damage, Input }
 import ./names { Gatherer, Names }
 
 const printable = ascii_set_where(byte => byte is '!'..='~')
-const printable_or_lf = ascii_set_where(byte => byte is '!'..='~' | '\n')
-const signature = "BRKSCAN1\n"
+pub const printable_or_lf = ascii_set_where(byte => byte is '!'..='~' | '\n')
+pub const signature = "BRKSCAN1\n"
 pub const time_size = 8
 
 // The last millisecond of the year 9999, after which a time can't be printed.
@@ -28,28 +28,9 @@ pub fn time_from_ms(ms: Int) -> Moment? {
   if 0 <= ms <= latest_ms { Moment.from_ms(ms) } else { none }
 }
 
-// A recording's head ends with its first scan's time, or else soon after what shows it's damaged.
-fn buffer_head(edit input: Input) -> Size {
-  _ = input.fill(signature.size)
-  if not input.reader.buffered().starts_with(signature) { return input.reader.buffered().size }
-  var searched: Size = signature.size
-  while input.fill(searched + 1) > searched {
-    fresh = input.reader.buffered()[searched - 1..]
-    if fresh.find_bytes("\n\n") is some(at) {
-      size = searched + at + 1 + time_size
-      return min(size, input.fill(size))
-    }
-
-    searched = input.reader.buffered().size
-    if fresh.skip(0, printable_or_lf) < fresh.size { break }
-  }
-
-  searched
-}
-
 // Reads all that comes before the first scan.
 pub fn read_names(edit input: Input) -> Names {
-  input.note_head(buffer_head)
+  input.note_head(:recording)
   _ = input.fill(signature.size)
   if not input.reader.buffered().starts_with(signature) {
     fail Damage { message: "this isn't a file of scans" }
