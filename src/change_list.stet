@@ -12,6 +12,7 @@ import ./playback { Printer }
 import ./recording { Scan }
 import ./stamps { Stamper }
 import ./status { Bits }
+import ./wording { order_note }
 
 table Flag   | bit: u8 {
   open       | status.open_bit
@@ -21,7 +22,6 @@ table Flag   | bit: u8 {
 }
 
 const no_flags = "blank"
-const order_note = " (order unknown)"
 
 // Starts the last line of a list that stops before its recording does.
 const incomplete = "INCOMPLETE"

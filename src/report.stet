@@ -1,5 +1,5 @@
 // The account that the control room reads: a timeline, each breaker's state, and the totals.
-import ./breaker { Breaker, Event, Sighting, Timing }
+import ./breaker { Event, Sighting, Timing }
 import ./changes { Change }
 import ./inputs { Damage }
 import ./names { Names }
@@ -7,11 +7,11 @@ import ./output { Output }
 import ./playback { Printer }
 import ./recording { Scan }
 import ./stamps { Stamper }
-import ./status { Fault, State }
+import ./status { State }
 import ./timeline { Entry, Step, Timeline }
-
-// A longer name sticks out of its column, so that it doesn't widen every line.
-const max_column_width = 24
+import ./wording {
+  add_gap, add_name, add_state, fault_text, gap_line, incomplete_line, order_note, totals_heading,
+}
 
 data Totals {
   scans: Int = 0,
@@ -100,38 +100,6 @@ pub Report is Printer {
   }
 }
 
-pub fn incomplete_line(damage: Damage, scan_count: Int) -> Text {
-  "\nINCOMPLETE: {damage.message}. This report stops at scan {scan_count}.\n"
-}
-
-// The prover doesn't know how a Duration is written, but it knows that two calls of this agree.
-fn duration_text(length: Duration) -> Text { "{length}" }
-
-// The line for the gap before a scan, or nothing if there's no gap.
-pub spec fn gap_line(step: Step) -> [u8] {
-  previous = step.after else return []
-  if not step.follows_gap { return [] }
-  "GAP: no scans for ".bytes
-    + duration_text(step.time - previous).bytes
-    + ", between ".bytes
-    + stamps.text_of(previous)
-    + " and ".bytes
-    + stamps.text_of(step.time)
-    + ['\n']
-}
-
-pub fn add_gap(edit text: Text, edit stamper: Stamper, step: Step) {
-  proved require step.follows_gap
-  claim text.bytes == (old text).bytes + gap_line(step)
-
-  previous = step.after else panic("a gap follows a scan")
-  (start, end) = (stamper.stamp(previous), stamper.stamp(step.time))
-  length = duration_text(step.time - previous)
-  text.add("GAP: no scans for {length}, between {start.text()} and {end.text()}\n")
-}
-
-const order_unknown = " (order unknown)\n"
-
 // The line above a scan's events. If there are several, it says that their order is unknown.
 spec fn heading(step: Step) -> [u8] {
   now = stamps.text_of(step.time)
@@ -169,7 +137,7 @@ inline fn add_step(edit text: Text, edit stamper: Stamper, names: Names, step: S
 
 fn add_entries(edit text: Text, edit stamper: Stamper, names: Names, entries: [Entry]) {
   // Several events of one scan always stand under a heading that says their order is unknown.
-  proved require if entries.size > 1 { text.ends_with(order_unknown) }
+  proved require if entries.size > 1 { text.ends_with(" (order unknown)\n") }
   claim text.starts_with(old text)
 
   // Each entry gets one line, with its own breaker's name and its own event.
@@ -184,7 +152,7 @@ fn add_entries(edit text: Text, edit stamper: Stamper, names: Names, entries: [E
 }
 
 fn add_heading(edit text: Text, edit stamper: Stamper, step: Step) {
-  claim if step.entries.size > 1 { text.ends_with(order_unknown) }
+  claim if step.entries.size > 1 { text.ends_with(" (order unknown)\n") }
   claim text.bytes == (old text).bytes + heading(step)
 
   now = stamper.stamp(step.time)
@@ -195,26 +163,8 @@ fn add_heading(edit text: Text, edit stamper: Stamper, step: Step) {
     text.add("scan {step.number}, already so at {now.text()}")
   }
 
-  if step.entries.size > 1 { text.add(order_unknown) } else { text.push('\n') }
-}
-
-const spaces: Text = " ".repeat(max_column_width)
-
-// Starts a line with the column of names.
-pub inline fn add_name(edit text: Text, names: Names, breaker: Size) {
-  claim ((old text).bytes + "  ".bytes + names.name_of(breaker) + "  ".bytes).is_prefix_of(
-    text.bytes
-  )
-
-  name = names.at(breaker)
-  width = min(names.longest, max_column_width)
-  text.add("  {name}  ")
-  if name.size < width { text.add(spaces[..width - name.size]) }
-}
-
-pub table fault_text(fault: Fault) -> Str {
-  :unreliable    => "COMMUNICATION LOST"
-  :contradictory => "READING CONTRADICTORY"
+  if step.entries.size > 1 { text.add(order_note) }
+  text.push('\n')
 }
 
 // A breaker that's trustworthy again is given its state. If that's new, the line also has the old
@@ -257,34 +207,6 @@ fn add_event(edit text: Text, edit stamper: Stamper, event: Event) {
   }
 }
 
-spec fn state_words(breaker: Breaker, latest: Moment) -> [u8] {
-  last = breaker.last_trusted(latest) else return "unknown;".bytes
-  if breaker.reading is :trusted(_) { return "{last.state.name} since ".bytes }
-  "{last.state.name} when last seen at ".bytes + stamps.text_of(last.time)
-}
-
-// The caller ends the line.
-pub fn add_state(edit text: Text, edit stamper: Stamper, breaker: Breaker, latest: Moment) {
-  // The line goes on with the last trustworthy state, and with its time if that isn't the present.
-  claim ((old text).bytes + state_words(breaker, latest)).is_prefix_of(text.bytes)
-
-  since = stamper.stamp(breaker.since)
-  match breaker.reading {
-    :trusted(state) if breaker.is_stalled => text.add("{state.name} since {since.text()}, STALLED")
-    :trusted(state) => text.add("{state.name} since {since.text()}")
-    :doubtful(fault) => {
-      if breaker.last_trusted(latest) is some(last) {
-        seen = stamper.stamp(last.time)
-        text.add("{last.state.name} when last seen at {seen.text()}")
-      } else {
-        text.add("unknown")
-      }
-
-      text.add("; {fault_text(fault)} since {since.text()}")
-    }
-  }
-}
-
 fn Totals.count(edit self, event: Event) {
   @events += 1
   match event {
@@ -296,11 +218,6 @@ fn Totals.count(edit self, event: Event) {
     :lost(:contradictory) => @contradictions += 1
     :moving(_) | :returned(_) | :settled(_) | :regained(_, _) => {}
   }
-}
-
-pub fn totals_heading(breaker_count: Int, scan_count: Int) -> Text {
-  breakers = breaker_count.with_noun("breaker", "breakers")
-  "TOTALS, for {breakers} in {scan_count.with_noun("scan", "scans")}"
 }
 
 fn Totals.text(self, breaker_count: Int) -> Text {

@@ -8,12 +8,14 @@ import ./names { Names }
 import ./output { Output }
 import ./playback { Printer }
 import ./recording { Scan }
-import ./report { add_gap, add_name, add_state, fault_text }
 import ./stamps { Stamper }
 import ./stirs { Stirs }
 import ./timeline { Timeline }
 import ./trip { Limits, Outcome, Start, Summary }
 import ./trip_log { Sequel, TripLog }
+import ./wording {
+  add_gap, add_name, add_state, fault_text, incomplete_line, order_note, totals_heading,
+}
 
 data Totals {
   scans: Int = 0,
@@ -139,7 +141,7 @@ pub TripReport is Printer {
     latest = @timeline.latest else return
     @print_trips(:end, edit out)
     if @totals.trips == 0 { out.text.add(none_seen) }
-    if damage is some(found) { out.text.add(report.incomplete_line(found, @totals.scans)) }
+    if damage is some(found) { out.text.add(incomplete_line(found, @totals.scans)) }
 
     @print_attention(latest, edit out)
     if @leaders is some(found) { print_leaders(edit out, edit @stamper, @names, found) }
@@ -195,7 +197,7 @@ fn add_trip(edit text: Text, edit stamper: Stamper, names: Names, summary: Summa
   }
 
   if summary.start.follows_gap { text.add(" (began in a gap)") }
-  if summary.start.is_order_unknown { text.add(" (order unknown)") }
+  if summary.start.is_order_unknown { text.add(order_note) }
   text.push('\n')
 }
 
@@ -296,7 +298,7 @@ fn print_place(edit out: Output, names: Names, starts: [Start], place: Str, when
   }
 
   words = if starts.size > 1 {
-    "was among the {place} to trip, {when} (order unknown)"
+    "was among the {place} to trip, {when}{order_note}"
   } else {
     "tripped {place}, {when}"
   }
@@ -332,7 +334,7 @@ fn Totals.count(edit self, outcome: Outcome) {
 fn Totals.text(self, breaker_count: Int) -> Text {
   """
 
-    {report.totals_heading(breaker_count, @scans)}
+    {totals_heading(breaker_count, @scans)}
       trips                   {@trips}
       restored automatically  {@restored_automatically}
       locked out              {@locked_out}
