@@ -49,7 +49,7 @@ spec fn lines(names: Names, changes: [Change]) -> [u8] {
 }
 
 // Prints the list, a scan at a time.
-pub type Lister { names: Names, stamper: Stamper = Stamper(), scan_count: Int = 0 }
+pub type Lister { names: Names, stamper: Stamper = Stamper() }
 
 pub fn Lister.new(take names: Names) -> Lister { Lister { names } }
 
@@ -64,7 +64,6 @@ pub Lister is Printer {
       out.so_far() == (old out).so_far() + heading(scan) + lines(@names, scan.changes)
     }
 
-    @scan_count = scan.number
     stamp = @stamper.stamp(scan.time)
     out.text.add("scan {stamp.text()}")
     if scan.changes.size > 1 { out.text.add(order_note) }
@@ -83,9 +82,9 @@ pub Lister is Printer {
     out.flush_if_full()
   }
 
-  fn finish(edit self, damage: Damage?, edit out: Output) {
+  fn finish(edit self, scan_count: Int, damage: Damage?, edit out: Output) {
     found = damage else return
-    out.text.add("{incomplete}: {found.message}. This list stops at scan {@scan_count}.\n")
+    out.text.add("{incomplete}: {found.message}. This list stops at scan {scan_count}.\n")
   }
 }
 

@@ -16,9 +16,9 @@ pub trait Printer {
   add(edit self, scan: Scan, edit out: Output) fails io.Error
     proved require is_in_order(scan.changes)
 
-  // Follows the last scan, if there was one. `damage` is what stopped the scans early, if anything
-  // did, and the output has to say so.
-  finish(edit self, damage: Damage?, edit out: Output) fails io.Error
+  // Follows the last scan, if there was one. `scan_count` is how many were added. `damage` is what
+  // stopped them early, if anything did, and the output has to say so.
+  finish(edit self, scan_count: Int, damage: Damage?, edit out: Output) fails io.Error
 }
 
 // The last scan of `batch`. A damaged scan often shows only in the time of the next one, so it's
@@ -150,7 +150,7 @@ fn Player.stop(edit self, message: Str) -> Damage {
 
   damage = Damage { message }
   @show_held()
-  if @shown_count > 0 { @printer.finish(damage, edit @out) }
+  if @shown_count > 0 { @printer.finish(@shown_count, damage, edit @out) }
   @out.flush()
   damage
 }
@@ -170,7 +170,7 @@ fn Player.finish(edit self, spare_bytes: Int) {
   if spare_bytes > 0 { fail @stop("scan {@scan_count() + 1} is cut short") }
   if @scan_count() == 0 { fail @stop("there are no scans") }
   @show_held()
-  @printer.finish(none, edit @out)
+  @printer.finish(@shown_count, none, edit @out)
   @out.flush()
 }
 

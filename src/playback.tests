@@ -184,7 +184,9 @@ Overwriter is Printer {
     }
   }
 
-  fn finish(edit self, damage: Damage?, edit out: Output) { @lister.finish(damage, edit out) }
+  fn finish(edit self, scan_count: Int, damage: Damage?, edit out: Output) {
+    @lister.finish(scan_count, damage, edit out)
+  }
 }
 
 test "whenever another recording is written over a file, only the first one is printed" (

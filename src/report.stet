@@ -14,7 +14,6 @@ import ./wording {
 }
 
 data Totals {
-  scans: Int = 0,
   events: Int = 0,
   openings: Int = 0,
   reclosures: Int = 0,
@@ -61,7 +60,6 @@ pub Report is Printer {
 
     step = @timeline.add(scan)
     for entry in step.entries { @totals.count(entry.event) }
-    @totals.scans += 1
     if step.after is none { out.text.add("TIMELINE\n") }
     if step.follows_gap {
       @totals.gaps += 1
@@ -73,7 +71,7 @@ pub Report is Printer {
   }
 
   // Prints all that follows the timeline.
-  fn finish(edit self, damage: Damage?, edit out: Output) {
+  fn finish(edit self, scan_count: Int, damage: Damage?, edit out: Output) {
     // Each breaker's state stands beside its own name, and is as of the latest scan.
     claim before add_name(_, _, index) { index == add_state.calls.size }
     claim before add_state(_, _, breaker, time) {
@@ -85,7 +83,7 @@ pub Report is Printer {
 
     latest = @timeline.latest else return
     if @totals.events == 0 and @totals.gaps == 0 { out.text.add("Nothing happened.\n") }
-    if damage is some(found) { out.text.add(incomplete_line(found, @totals.scans)) }
+    if damage is some(found) { out.text.add(incomplete_line(found, scan_count)) }
 
     stamp = @stamper.stamp(latest)
     out.text.add("\nLAST TRUSTWORTHY STATES, as of {stamp.text()}\n")
@@ -96,7 +94,7 @@ pub Report is Printer {
       out.flush_if_full()
     }
 
-    out.text.add(@totals.text(@names.count()))
+    out.text.add(@totals.text(@names.count(), scan_count))
   }
 }
 
@@ -220,10 +218,10 @@ fn Totals.count(edit self, event: Event) {
   }
 }
 
-fn Totals.text(self, breaker_count: Int) -> Text {
+fn Totals.text(self, breaker_count: Int, scan_count: Int) -> Text {
   var text = """
 
-    {totals_heading(breaker_count, @scans)}
+    {totals_heading(breaker_count, scan_count)}
       openings                {@openings}
       automatic reclosures    {@reclosures}
       other closings          {@other_closings}

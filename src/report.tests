@@ -14,7 +14,7 @@ fn report_of(names: [Text], scans: [List<u8>]) -> Text {
       scanner.feed(second(index), bytes, scan => report.add(scan, edit out))
     }
 
-    report.finish(none, edit out)
+    report.finish(scans.size, none, edit out)
     out.flush()
     Stdout.out.utf8_lossy()
   }

@@ -18,7 +18,6 @@ import ./wording {
 }
 
 data Totals {
-  scans: Int = 0,
   trips: Int = 0,
   restored_automatically: Int = 0,
   locked_out: Int = 0,
@@ -111,7 +110,6 @@ pub TripReport is Printer {
 
     step = @timeline.add(scan)
     attention.update(edit @records, @timeline.breakers, step)
-    @totals.scans += 1
     if step.after is none { out.text.add("TRIPS\n") }
     if step.follows_gap {
       @print_trips(:gap, edit out)
@@ -133,7 +131,7 @@ pub TripReport is Printer {
   }
 
   // Prints the trips that are left, and all that follows them.
-  fn finish(edit self, damage: Damage?, edit out: Output) {
+  fn finish(edit self, scan_count: Int, damage: Damage?, edit out: Output) {
     claim if succeeds and @timeline.latest is not none {
       @log.waiting.is_empty() and TripReport.print_attention returned _
     }
@@ -141,12 +139,12 @@ pub TripReport is Printer {
     latest = @timeline.latest else return
     @print_trips(:end, edit out)
     if @totals.trips == 0 { out.text.add(none_seen) }
-    if damage is some(found) { out.text.add(incomplete_line(found, @totals.scans)) }
+    if damage is some(found) { out.text.add(incomplete_line(found, scan_count)) }
 
     @print_attention(latest, edit out)
     if @leaders is some(found) { print_leaders(edit out, edit @stamper, @names, found) }
     print_warnings(edit out, @names, @maybe_earlier)
-    out.text.add(@totals.text(@names.count()))
+    out.text.add(@totals.text(@names.count(), scan_count))
   }
 }
 
@@ -331,10 +329,10 @@ fn Totals.count(edit self, outcome: Outcome) {
   if outcome is :locked_out { @locked_out += 1 }
 }
 
-fn Totals.text(self, breaker_count: Int) -> Text {
+fn Totals.text(self, breaker_count: Int, scan_count: Int) -> Text {
   """
 
-    {totals_heading(breaker_count, @scans)}
+    {totals_heading(breaker_count, scan_count)}
       trips                   {@trips}
       restored automatically  {@restored_automatically}
       locked out              {@locked_out}
