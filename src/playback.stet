@@ -84,9 +84,13 @@ fn count_accepted(times: [Int], latest: Moment) -> Size {
   times.size
 }
 
+// The first time that's out of range. Only the claims use this, so that they'd notice a slip in the
+// code's own limit.
+const year_10000_ms = 253_402_300_800_000
+
 spec fn is_accepted(times: [Int], index: Int, latest: Moment) -> Bool {
   times.get(index) is some(ms)
-    and 0 <= ms < 253_402_300_800_000
+    and 0 <= ms < year_10000_ms
     and if index == 0 { Moment.from_ms(ms) >= latest } else { ms >= times[index - 1] }
 }
 
@@ -104,7 +108,7 @@ fn Player.play(edit self, take batch: Batch) {
 
   // No scan is shown here unless the next one has a time that's accepted.
   claim before Player<P>.show(_, scan) {
-    times.get(scan.number - taken) is some(next) and scan.time.ms() <= next < 253_402_300_800_000
+    times.get(scan.number - taken) is some(next) and scan.time.ms() <= next < year_10000_ms
   }
 
   claim if succeeds {
@@ -134,9 +138,11 @@ fn Player.play(edit self, take batch: Batch) {
   @held = Held { time: Moment.from_ms(batch.times[accepted - 1]), batch }
 }
 
-// Stops at a scan whose time isn't accepted, and leaves out the one before it.
+// Stops at a scan whose time isn't accepted. The scan before it may be the damaged one, so that's
+// left out, whether it's held back or is in the same batch.
 fn Player.refuse(edit self, number: Int, ms: Int) -> Damage {
-  @held = none
+  claim Player<P>.show never called
+
   if recording.time_from_ms(ms) is none {
     @stop("the time of scan {number} isn't in the years 1970 to 9999")
   } else {
@@ -144,21 +150,25 @@ fn Player.refuse(edit self, number: Int, ms: Int) -> Damage {
   }
 }
 
-// A recorder may well fail in a disturbance, so the scans before any damage still get their ending.
-fn Player.stop(edit self, message: Str) -> Damage {
+// Stops for any other reason, which casts no doubt on the scan that's held back.
+fn Player.show_held_and_stop(edit self, message: Str) -> Damage {
   claim if succeeds { @shown_count == (old self).scan_count() }
 
-  damage = Damage { message }
   @show_held()
+  @stop(message)
+}
+
+fn Player.stop_reading(edit self, error: io.Error) -> Unreadable {
+  _ = @show_held_and_stop("scan {@scan_count() + 1} couldn't be read")
+  Unreadable { error }
+}
+
+// A recorder may well fail in a disturbance, so the scans that were shown still get their ending.
+fn Player.stop(edit self, message: Str) -> Damage {
+  damage = Damage { message }
   if @shown_count > 0 { @printer.finish(@shown_count, damage, edit @out) }
   @out.flush()
   damage
-}
-
-// So do the scans before a read that fails.
-fn Player.stop_reading(edit self, error: io.Error) -> Unreadable {
-  _ = @stop("scan {@scan_count() + 1} couldn't be read")
-  Unreadable { error }
 }
 
 // `spare_bytes` is what followed the last whole scan.
@@ -167,7 +177,10 @@ fn Player.finish(edit self, spare_bytes: Int) {
     spare_bytes <= 0 and @shown_count == (old self).scan_count() and @shown_count != 0
   }
 
-  if spare_bytes > 0 { fail @stop("scan {@scan_count() + 1} is cut short") }
+  if spare_bytes > 0 {
+    fail @show_held_and_stop("scan {@scan_count() + 1} is cut short")
+  }
+
   if @scan_count() == 0 { fail @stop("there are no scans") }
   @show_held()
   @printer.finish(@shown_count, none, edit @out)
