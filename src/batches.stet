@@ -173,6 +173,38 @@ pub fn Layout.spans(self, scan_count: Size, sizes: Sizes) -> List<Span> {
   spans
 }
 
+// Makes a batch of the scans at the start of a stream's buffer, and returns the number of bytes
+// that they took.
+pub fn from_buffer(edit known: [u8], buffered: [u8]) -> (Batch, Size) {
+  claim known.size == (old known).size and result.1 <= buffered.size
+
+  // Wherever in a file the buffer is from, the batch has that file's next scans.
+  claim every layout: Layout, position: Int, contents: List<u8>, first: Int {
+    if layout.is_ready(position, old known, contents, first)
+        and appears_at(contents, buffered, position) {
+      layout.agrees(result.0, contents, first)
+        and layout.is_ready(position + result.1, known, contents, first + result.0.times.size)
+    }
+  }
+
+  // The input may have been read far ahead, and noise takes more memory as changes.
+  scans = buffered.first_items(max(time_size + known.size, Sizes {}.read_bytes))
+  var batch = Batch()
+  spec empty = batch
+  used = batch.add(edit known, scans, Size.largest())
+  prove every layout: Layout, position: Int, contents: List<u8>, first: Int {
+    if layout.is_ready(position, old known, contents, first)
+        and appears_at(contents, buffered, position) {
+      layout.agrees(batch, contents, first)
+        and layout.is_ready(position + used, known, contents, first + batch.times.size)
+    }
+  } by {
+    reads_a_batch(layout, empty, batch, old known, known, scans, used, position, contents, first)
+  }
+
+  (batch, used)
+}
+
 // A batch from the start of `span`. It stops short if it has enough changes, or at an error.
 pub data Attempt { span: Span, batch: Batch, error: io.Error? }
 

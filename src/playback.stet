@@ -213,21 +213,33 @@ pub fn print_scans<P: Printer + Owned>(
   }
 
   var player = Player { printer }, known = changes.before_first_scan(breaker_count)
-  scan_size = time_size + breaker_count
   layout = Layout { start: input.reader.position(), breaker_count }
   player.play_first(edit input, edit known)
-  if input.file is some(opened)
-      and input.reader.size() is some(size)
-      and player.scan_count() == 1
-      and layout.start <= size - scan_size {
-    scan_count = (size - layout.start) / scan_size
+
+  // The cores begin at the second scan. An input with no whole first scan is left to the stream,
+  // which says what's wrong with it.
+  if player.scan_count() == 1
+      and for_cores(input, layout) is some(Divisible { file, scan_count, spare_bytes }) {
     chosen = sizes else Sizes.worth(input.head.min_batch_bytes())
-    player = play_file(opened, input.head, layout, scan_count, chosen, player)
+    player = play_file(file, input.head, layout, scan_count, chosen, player)
     if player.scan_count() != scan_count { panic("the spans should have covered the file") }
-    player.finish((size - layout.start) % scan_size)
+    player.finish(spare_bytes)
   } else {
     player.play_stream(edit input, edit known, layout)
   }
+}
+
+// A file that the cores can share. `spare_bytes` is what follows its last whole scan.
+data Divisible { file: read io.File, scan_count: Size, spare_bytes: Int }
+
+// Each core reads at offsets of its own, and those are worked out from the file's size. So that
+// takes a file with a size, which no stream has, and the size has to take in the first scan.
+fn for_cores(input: Input, layout: Layout) -> Divisible? {
+  file = try input.file
+  bytes = (try input.reader.size()) - layout.start
+  scan_size = time_size + layout.breaker_count
+  if bytes < scan_size { return none }
+  Divisible { file, scan_count: bytes / scan_size, spare_bytes: bytes % scan_size }
 }
 
 // Plays the first scan, if there's a whole one.
@@ -328,20 +340,20 @@ fn Player.play_attempt(edit self, take attempt: Attempt, file: io.File, head: He
   }
 }
 
-// Only the claims need `_layout`.
+// Whether the input has these contents, and is ready for the player's next scan.
+spec fn Player.is_in_step(self, input: Input, known: [u8], layout: Layout, contents: [u8]) -> Bool {
+  io.holds(input.reader.name, contents)
+    and layout.is_ready(input.reader.position(), known, contents, @scan_count())
+}
+
+// Plays the rest of an input on this core, as it arrives. Only the claims need `_layout`.
 fn Player.play_stream(edit self, edit input: Input, edit known: [u8], _layout: Layout) {
   claim never uses files except [files.read]
 
   // Each batch goes on from the scan where the last one stopped.
   claim before Player<P>.play(player, batch) {
     every contents: List<u8> {
-      if io.holds((old input).reader.name, contents)
-          and _layout.is_ready(
-            (old input).reader.position(),
-            old known,
-            contents,
-            (old self).scan_count(),
-          ) {
+      if (old self).is_in_step(old input, old known, _layout, contents) {
         _layout.agrees(batch, contents, player.scan_count())
       }
     }
@@ -349,14 +361,7 @@ fn Player.play_stream(edit self, edit input: Input, edit known: [u8], _layout: L
 
   // It succeeds only if the input ends just where its last scan does.
   claim every contents: List<u8> {
-    if succeeds
-        and io.holds(input.reader.name, contents)
-        and _layout.is_ready(
-          (old input).reader.position(),
-          old known,
-          contents,
-          (old self).scan_count(),
-        ) {
+    if succeeds and (old self).is_in_step(old input, old known, _layout, contents) {
       _layout.start + @scan_count() * (time_size + known.size)
         >= min(contents.size, input.reader.end)
     }
@@ -367,57 +372,14 @@ fn Player.play_stream(edit self, edit input: Input, edit known: [u8], _layout: L
     invariant input.reader.name == (old input).reader.name
       and input.reader.end == (old input).reader.end
     invariant every contents: List<u8> {
-      if io.holds(input.reader.name, contents)
-          and _layout.is_ready(
-            (old input).reader.position(),
-            old known,
-            contents,
-            (old self).scan_count(),
-          ) {
-        _layout.is_ready(input.reader.position(), known, contents, @scan_count())
+      if (old self).is_in_step(old input, old known, _layout, contents) {
+        @is_in_step(input, known, _layout, contents)
       }
     }
 
     size = input.fill(scan_size) catch failure { fail @stop_reading(failure.error) }
     if size < scan_size { break }
-
-    // The input may have been read far ahead, and noise takes more memory as changes.
-    scans = input.reader.buffered().first_items(max(scan_size, Sizes {}.read_bytes))
-    var batch = Batch()
-    spec empty = batch
-    spec was_known = known
-    used = batch.add(edit known, scans, Size.largest())
-    prove every contents: List<u8> {
-      if io.holds(input.reader.name, contents)
-          and _layout.is_ready(
-            (old input).reader.position(),
-            old known,
-            contents,
-            (old self).scan_count(),
-          ) {
-        _layout.agrees(batch, contents, @scan_count())
-          and _layout.is_ready(
-            input.reader.position() + used,
-            known,
-            contents,
-            @scan_count() + batch.times.size,
-          )
-      }
-    } by {
-      batches.reads_a_batch(
-        _layout,
-        empty,
-        batch,
-        was_known,
-        known,
-        scans,
-        used,
-        input.reader.position(),
-        contents,
-        @scan_count(),
-      )
-    }
-
+    (batch, used) = batches.from_buffer(edit known, input.reader.buffered())
     input.reader.skip(used)
     @play(batch)
 

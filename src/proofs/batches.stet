@@ -63,7 +63,7 @@ proof fn reads_on(
 }
 
 // The same for a batch that's made from one read.
-pub proof fn reads_a_batch(
+proof fn reads_a_batch(
   layout: Layout,
   empty: Batch,
   batch: Batch,
