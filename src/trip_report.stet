@@ -1,20 +1,20 @@
-// The short account: a line for each trip, the breakers that need attention, and the totals.
+// The short account: a line for each trip, the breakers that need attention, and the totals. With
+// `--first`, FIRST TO TRIP comes before the totals, and first_to_trip.stet has that section.
 import ./attention { Look, Record }
 import ./breaker { Timing }
 import ./changes { Change }
+import ./first_to_trip { FirstToTrip }
 import ./inputs { Damage }
-import ./leaders { Leaders }
 import ./names { Names }
 import ./output { Output }
 import ./playback { Printer }
 import ./recording { Scan }
 import ./stamps { Stamper }
-import ./stirs { Stirs }
 import ./timeline { Timeline }
-import ./trip { Limits, Outcome, Start, Summary }
+import ./trip { Limits, Outcome, Summary }
 import ./trip_log { Sequel, TripLog }
 import ./wording {
-  add_gap, add_name, add_state, fault_text, incomplete_line, order_note, totals_heading,
+  add_gap, add_name, add_state, fault_text, incomplete_line, none_seen, order_note, totals_heading,
 }
 
 data Totals {
@@ -29,12 +29,8 @@ pub type TripReport {
   timeline: Timeline,
   log: TripLog,
   records: List<Record>,
-  // This is none unless FIRST TO TRIP was asked for.
-  leaders: Leaders?,
-  // For that section, each breaker's stirs are kept until the first trip. They then give the
-  // breakers that may have gone earlier.
-  stirs: List<Stirs>?,
-  maybe_earlier: List<Size> = [],
+  // This is none unless the section was asked for.
+  first_to_trip: FirstToTrip?,
   totals: Totals = Totals {},
   stamper: Stamper = Stamper(),
 }
@@ -52,14 +48,8 @@ pub fn TripReport.new(
 
   log = TripLog(names.count(), Limits { reset, reclose_window: timing.reclose_window })
   records = List.filled(names.count(), Record())
-  TripReport {
-    stirs: if shows_first { List.filled(names.count(), Stirs()) } else { none },
-    names,
-    timeline: Timeline(timing),
-    log,
-    records,
-    leaders: if shows_first { Leaders() } else { none },
-  }
+  first_to_trip: FirstToTrip? = if shows_first { FirstToTrip(names.count()) } else { none }
+  TripReport { names, timeline: Timeline(timing), log, records, first_to_trip }
 }
 
 pub TripReport is Printer {
@@ -80,12 +70,13 @@ pub TripReport is Printer {
       any Timeline.add returned step { given == step }
     }
 
-    // The leaders are given just the trips that this scan added to the log. A gap empties it first.
+    // FIRST TO TRIP is given just the trips that this scan added to the log. A gap empties it
+    // first.
     claim if succeeds {
-      Leaders.add.calls.size == if old @leaders is none { 0 } else { 1 }
+      FirstToTrip.add.calls.size == if old @first_to_trip is none { 0 } else { 1 }
     }
 
-    claim before Leaders.add(_, begun) {
+    claim before FirstToTrip.add(_, _, _, begun) {
       last TripLog.starts_from returned starts and begun == starts
     }
 
@@ -119,12 +110,8 @@ pub TripReport is Printer {
 
     known = @log.waiting.size
     @log.add(step)
-    if edit @leaders is some(found) {
-      found.add(@log.starts_from(known))
-      if edit @stirs is some(all) { stirs.update(edit all, @timeline.breakers, step) }
-      if not found.first.is_empty() and @stirs.take() is some(all) {
-        @maybe_earlier = stirs.as_early_as(all, found.first)
-      }
+    if edit @first_to_trip is some(section) {
+      section.add(step, @timeline.breakers, @log.starts_from(known))
     }
 
     @print_trips(:unknown, edit out)
@@ -142,13 +129,10 @@ pub TripReport is Printer {
     if damage is some(found) { out.text.add(incomplete_line(found, scan_count)) }
 
     @print_attention(latest, edit out)
-    if @leaders is some(found) { print_leaders(edit out, edit @stamper, @names, found) }
-    print_warnings(edit out, @names, @maybe_earlier)
+    if @first_to_trip is some(section) { section.print(edit out, edit @stamper, @names) }
     out.text.add(@totals.text(@names.count(), scan_count))
   }
 }
-
-const none_seen = "None seen.\n"
 
 fn TripReport.print_trips(edit self, sequel: Sequel, edit out: Output) {
   // Each trip that's handed out gets a line, and a gap or the recording's end leaves none behind.
@@ -239,88 +223,6 @@ fn TripReport.print_attention(edit self, latest: Moment, edit out: Output) {
   }
 
   if @totals.needing_attention == 0 { out.text.add(none_seen) }
-}
-
-fn print_leaders(edit out: Output, edit stamper: Stamper, names: Names, found: Leaders) {
-  // Each place is printed whole, under its own word, and the first has its trips' time.
-  claim before print_place(_, _, starts, place, when) {
-    if print_place.calls.size == 0 {
-      starts == found.first
-        and place == "first"
-        and starts.first() is some(top)
-        and when.bytes == "at ".bytes + stamps.text_of(top.time)
-    } else {
-      starts == found.next and place == "next"
-    }
-  }
-
-  claim if succeeds {
-    print_place.calls.size
-      == if found.first.is_empty() { 0 } else if found.next.is_empty() { 1 } else { 2 }
-  }
-
-  out.text.add("\nFIRST TO TRIP\n")
-  leader = found.first.first() else {
-    out.text.add(none_seen)
-    return
-  }
-
-  began = stamper.stamp(leader.time)
-  print_place(edit out, names, found.first, "first", "at {began.text()}")
-  if found.next.first() is some(follower) {
-    print_place(edit out, names, found.next, "next", "{follower.time - leader.time} later")
-  }
-}
-
-spec fn place_line(names: Names, start: Start, is_shared: Bool, place: Str, when: Str) -> [u8] {
-  words = if is_shared {
-    " was among the ".bytes
-      + place.bytes
-      + " to trip, ".bytes
-      + when.bytes
-      + " (order unknown)".bytes
-  } else {
-    " tripped ".bytes + place.bytes + ", ".bytes + when.bytes
-  }
-
-  ending = if start.follows_gap { " (began in a gap)\n" } else { "\n" }
-  "  ".bytes + names.name_of(start.breaker) + words + ending.bytes
-}
-
-// Prints a line for each trip in one place. If there are several, none is singled out.
-fn print_place(edit out: Output, names: Names, starts: [Start], place: Str, when: Str) {
-  claim if succeeds {
-    out.so_far()
-      == (old out).so_far()
-        + starts.flat_map(start => place_line(names, start, starts.size > 1, place, when))
-  }
-
-  words = if starts.size > 1 {
-    "was among the {place} to trip, {when}{order_note}"
-  } else {
-    "tripped {place}, {when}"
-  }
-
-  for start in starts {
-    out.text.add("  {names.at(start.breaker)} {words}")
-    if start.follows_gap { out.text.add(" (began in a gap)") }
-    out.text.push('\n')
-    out.flush_if_full()
-  }
-}
-
-fn print_warnings(edit out: Output, names: Names, breakers: [Size]) {
-  claim if succeeds {
-    out.so_far()
-      == (old out).so_far() + breakers.flat_map(
-        b => "  ".bytes + names.name_of(b) + " may have gone earlier; see the timeline\n".bytes
-      )
-  }
-
-  for breaker in breakers {
-    out.text.add("  {names.at(breaker)} may have gone earlier; see the timeline\n")
-    out.flush_if_full()
-  }
 }
 
 fn Totals.count(edit self, outcome: Outcome) {

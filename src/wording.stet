@@ -10,6 +10,9 @@ import ./timeline { Step }
 // claims spell it out for themselves, so that they'd notice a slip here.
 pub const order_note = " (order unknown)"
 
+// Stands in a section of `trips` that would otherwise be empty.
+pub const none_seen = "None seen.\n"
+
 // The prover doesn't know how a Duration is written, but it knows that two calls of this agree.
 fn duration_text(length: Duration) -> Text { "{length}" }
 
