@@ -88,27 +88,8 @@ pub fn update(edit records: [Record], breakers: [Breaker], step: Step) {
     })
   }
 
-  // A breaker that's at rest in the first scan has no event. Every later change is one.
-  if step.after is none {
-    for index, breaker in breakers { records[index].note(breaker.reading) }
-  }
-
-  for index, entry in step.entries {
-    invariant every b, record in records {
-      if step.after is none or any done in step.entries[..index] { done.breaker == b } {
-        look = Look {
-          reading: breakers[b].reading,
-          has_stalled: has_stall(step.entries[..index], b),
-        }
-
-        record.follows((old records)[b], look)
-      } else {
-        record == (old records)[b]
-      }
-    }
-
-    edit record = records[entry.breaker]
-    record.note(breakers[entry.breaker].reading)
-    if entry.event is :stalled(_) { record.stalls += 1 }
+  step.each_new_reading(breakers, (breaker, reading) => records[breaker].note(reading))
+  for entry in step.entries {
+    if entry.event is :stalled(_) { records[entry.breaker].stalls += 1 }
   }
 }

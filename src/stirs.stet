@@ -59,14 +59,7 @@ fn Stirs.note(edit self, reading: Reading, number: Int) {
 
 // Brings each breaker's stirs up to a scan. `breakers` are the timeline's, after that scan.
 pub fn update(edit all: [Stirs], breakers: [Breaker], step: Step) {
-  // A breaker that's at rest in the first scan has no event. Every later change is one.
-  if step.after is none {
-    for index, breaker in breakers { all[index].note(breaker.reading, step.number) }
-  } else {
-    for entry in step.entries {
-      all[entry.breaker].note(breakers[entry.breaker].reading, step.number)
-    }
-  }
+  step.each_new_reading(breakers, (breaker, reading) => all[breaker].note(reading, step.number))
 }
 
 // Whether a breaker that has none of the first trips stirred no later than each of them began to.

@@ -13,6 +13,17 @@ pub data Entry { breaker: Size, event: Event }
 // order of the breakers. `after` is the time of the scan before, if there was one.
 pub data Step { number: Int, after: Moment?, time: Moment, follows_gap: Bool, entries: List<Entry> }
 
+// Passes `note` each breaker whose reading may be new in this scan, with that reading. A breaker
+// that's at rest in the first scan has no event, but every later change is one. `breakers` are the
+// timeline's, after this scan.
+pub inline fn Step.each_new_reading(self, breakers: [Breaker], note: fn(Size, Reading)) {
+  if @after is none {
+    for index, breaker in breakers { note(index, breaker.reading) }
+  } else {
+    for entry in @entries { note(entry.breaker, breakers[entry.breaker].reading) }
+  }
+}
+
 data Movement { breaker: Size, start: Moment }
 
 pub type Timeline {
