@@ -407,16 +407,6 @@ pub fn replay(edit known: [u8], changes: [Change]) {
   for change in changes { known[change.breaker] = change.bits }
 }
 
-// Replaying the changes of any scan gives exactly its relevant bits, whatever came before it.
-pub fn replay_gives_the_scan(known: [u8], scan: [u8]) -> ProofOnly<Bool> {
-  require known.size == scan.size
-  claim result
-
-  var replayed = copy known
-  replay(edit replayed, plain_extract(known, scan))
-  proof_only(replayed.size == scan.size and every i in 0..scan.size { replayed[i] == scan[i] % 16 })
-}
-
 // Replaying what `extract` finds, a scan at a time, gives exactly each scan's relevant bits.
 pub fn replay_gives_every_scan(known: [u8], scans: [u8], scan_size: Size) -> ProofOnly<Bool> {
   require known.size < scan_size, scans.size % scan_size == 0
