@@ -34,7 +34,9 @@ pub type Breaker {
   // The last trusted state before the latest doubtful readings.
   state_before_doubt: State? = none,
   was_seen_opening: Bool = false,
-  // The time for `opened_at` or for `before_doubt`, which are never needed together.
+  // The time for `opened_at` while the reading is trusted, and for `before_doubt` while it isn't.
+  // With an optional field for each, a breaker would take 40 bytes and not 24, and a recording may
+  // have a million breakers. So read this only through those two.
   noted_time: Moment = Moment.epoch(),
 }
   // A doubtful reading wipes out all that could later be taken for the start of an operation.

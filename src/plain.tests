@@ -347,8 +347,8 @@ fn warning_lines(trips: [PlainTrip], names: [Text], histories: [List<Seen>]) -> 
   text
 }
 
-// This follows the words of the ticket, and looks at each breaker's whole history by itself. Only
-// the events come from the program's Timeline.
+// This follows README.md's rules for trips, and looks at each breaker's whole history by itself.
+// Only the events come from the program's Timeline.
 pub fn trips_of(file: [u8], timing: Timing, reset: Duration, shows_first: Bool = false) -> Printed {
   contents = contents_of(file)
   last = contents.scans.last() else return Printed { text: "", damage: contents.damage }

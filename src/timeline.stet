@@ -64,7 +64,7 @@ pub fn Timeline.new(timing: Timing) -> Timeline {
 }
 
 // A breaker after a scan, and what there is to say about it.
-data Outcome { breaker: Breaker, event: Event? }
+data Observation { breaker: Breaker, event: Event? }
 
 // These two are the plain way to follow a breaker, which `add` is proved to agree with: give it its
 // reading in every scan, and then ask whether it has stalled.
@@ -74,25 +74,25 @@ fn observed(
   previous: Moment,
   now: Moment,
   timing: Timing,
-) -> Outcome {
+) -> Observation {
   var breaker = copy before
   event = breaker.observe(reading, previous, now, timing)
-  Outcome { breaker, event }
+  Observation { breaker, event }
 }
 
-fn checked(before: Breaker, now: Moment, timing: Timing) -> Outcome {
+fn checked(before: Breaker, now: Moment, timing: Timing) -> Observation {
   var breaker = copy before
   event = breaker.check_stall(now, timing.stall_limit)
-  Outcome { breaker, event }
+  Observation { breaker, event }
 }
 
 // What its reading in the next scan makes of a breaker.
-spec fn Timeline.news(self, scan: Scan, b: Int) -> Outcome {
+spec fn Timeline.news(self, scan: Scan, b: Int) -> Observation {
   require 0 <= b < if @latest is none { scan.changes.size } else { @breakers.size }
 
   previous = @latest else {
     reading = reading_of(scan.changes[b].bits)
-    return Outcome { breaker: Breaker(reading, scan.time), event: first_event(reading) }
+    return Observation { breaker: Breaker(reading, scan.time), event: first_event(reading) }
   }
 
   observed(
@@ -292,8 +292,8 @@ inline fn find_stalls(
     and is_waiting(movements.items(), breakers, now)
     and is_distinct(result)
   claim every b in 0..breakers.size {
-    outcome = checked((old breakers)[b], now, timing)
-    breakers[b] == outcome.breaker and has_entry(result, b, outcome.event)
+    observation = checked((old breakers)[b], now, timing)
+    breakers[b] == observation.breaker and has_entry(result, b, observation.event)
   }
 
   claim every entry in result {
@@ -304,9 +304,9 @@ inline fn find_stalls(
   var found = List<Entry>()
   while movements.first() is some(oldest) and now - oldest.start >= timing.stall_limit {
     invariant every b in 0..breakers.size {
-      outcome = checked((old breakers)[b], now, timing)
+      observation = checked((old breakers)[b], now, timing)
       breakers[b] == (old breakers)[b]
-        or (breakers[b] == outcome.breaker and has_entry(found, b, outcome.event))
+        or (breakers[b] == observation.breaker and has_entry(found, b, observation.event))
     }
 
     invariant every entry in found {

@@ -77,27 +77,27 @@ pub fn TripLog.add(edit self, step: Step) {
     == openings_in((old @waiting).items()) + step.entries.count(entry => entry.event == :opened)
 
   // Each trip that's under way gets its own breaker's event, and no other trip changes.
-  spec known = (old @waiting).size
-  claim @waiting.size >= known and @latest == step.time
-  claim every i in 0..known {
+  spec old_count = (old @waiting).size
+  claim @waiting.size >= old_count and @latest == step.time
+  claim every i in 0..old_count {
     @waiting[i] == (old self).after_step((old @waiting)[i], step.entries, step.time)
   }
 
   // Each other opening begins a trip. If several do, each says that their order is unknown.
-  claim @waiting.items()[known..].map(trip => trip.start.breaker)
+  claim @waiting.items()[old_count..].map(trip => trip.start.breaker)
     == step.entries.filter(entry => (old self).begins_trip(entry)).map(entry => entry.breaker)
-  claim every i in known..@waiting.size {
+  claim every i in old_count..@waiting.size {
     @waiting[i] == Trip(Start {
       breaker: @waiting[i].start.breaker,
       time: step.time,
       follows_gap: step.follows_gap,
-      is_order_unknown: @waiting.size - known > 1,
+      is_order_unknown: @waiting.size - old_count > 1,
     })
   }
 
   var starters = List<Size>()
   for index, entry in step.entries {
-    invariant @waiting.size == known and every i in 0..known {
+    invariant @waiting.size == old_count and every i in 0..old_count {
       @waiting[i] == (old self).after_step((old @waiting)[i], step.entries[..index], step.time)
     }
 
@@ -129,12 +129,12 @@ inline fn TripLog.begin_trips(edit self, starters: [Size], follows_gap: Bool) {
     trip.is_over(@latest, @limits.reset) or not starters.has(trip.start.breaker)
   }
 
-  spec known = (old @waiting).size
-  claim @latest == old @latest and @waiting.size == known + starters.size
-  claim every i in 0..known { @waiting[i] == (old @waiting)[i] }
-  claim every i in known..@waiting.size {
+  spec old_count = (old @waiting).size
+  claim @latest == old @latest and @waiting.size == old_count + starters.size
+  claim every i in 0..old_count { @waiting[i] == (old @waiting)[i] }
+  claim every i in old_count..@waiting.size {
     @waiting[i] == Trip(Start {
-      breaker: starters[i - known],
+      breaker: starters[i - old_count],
       time: @latest,
       follows_gap,
       is_order_unknown: starters.size > 1,
@@ -145,7 +145,7 @@ inline fn TripLog.begin_trips(edit self, starters: [Size], follows_gap: Bool) {
 
   is_order_unknown = starters.size > 1
   for index, breaker in starters {
-    invariant @waiting.size == known + index
+    invariant @waiting.size == old_count + index
 
     @numbers[breaker] = @handed_out + @waiting.size
     @waiting.push_back(Trip(Start { breaker, time: @latest, follows_gap, is_order_unknown }))

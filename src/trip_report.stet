@@ -108,10 +108,10 @@ pub TripReport is Printer {
       out.flush_if_full()
     }
 
-    known = @log.waiting.size
+    old_count = @log.waiting.size
     @log.add(step)
     if edit @first_to_trip is some(section) {
-      section.add(step, @timeline.breakers, @log.starts_from(known))
+      section.add(step, @timeline.breakers, @log.starts_from(old_count))
     }
 
     @print_trips(:unknown, edit out)

@@ -20,9 +20,9 @@ spec fn is_observed(
   breakers.size == before.size
     and is_ascending(entries)
     and (every b in 0..before.size {
-      outcome =
+      observation =
         observed(before[b], reading_in(changes, b, before[b].reading), previous, now, timing)
-      breakers[b] == outcome.breaker and has_entry(entries, b, outcome.event)
+      breakers[b] == observation.breaker and has_entry(entries, b, observation.event)
     })
     and every entry in entries {
       b = entry.breaker
