@@ -22,7 +22,8 @@ pub fn FirstToTrip.new(breaker_count: Size) -> FirstToTrip {
 }
 
 // Takes the next scan, and the trips that began in it. `breakers` are the timeline's, after it.
-pub fn FirstToTrip.add(edit self, step: Step, breakers: [Breaker], begun: [Start]) {
+// This is inlined, so that a quiet scan costs no call.
+pub inline fn FirstToTrip.add(edit self, step: Step, breakers: [Breaker], begun: [Start]) {
   claim Leaders.add.calls.size == 1
   claim before Leaders.add(_, given) { given == begun }
 

@@ -29,7 +29,7 @@ pub type TripReport {
   timeline: Timeline,
   log: TripLog,
   records: List<Record>,
-  // This is none unless the section was asked for.
+  // This is none without `--first`.
   first_to_trip: FirstToTrip?,
   totals: Totals = Totals {},
   stamper: Stamper = Stamper(),
@@ -70,8 +70,7 @@ pub TripReport is Printer {
       any Timeline.add returned step { given == step }
     }
 
-    // FIRST TO TRIP is given just the trips that this scan added to the log. A gap empties it
-    // first.
+    // The section is given just the trips that this scan added to the log. A gap empties it first.
     claim if succeeds {
       FirstToTrip.add.calls.size == if old @first_to_trip is none { 0 } else { 1 }
     }
