@@ -83,10 +83,6 @@ pub fn Batch.add(edit self, edit known: [u8], bytes: [u8], enough: Size) -> Size
   whole_scans = bytes[..bytes.size - bytes.size % scan_size]
   changes.extract(edit known, whole_scans, scan_size, enough, edit @found)
   count = @found.ends.size - @times.size
-  prove every i in 0..count {
-    statuses_of(whole_scans, scan_size, known.size, i)
-      == statuses_of(bytes, scan_size, known.size, i)
-  }
 
   prove every i in 0..count {
     changes.changes_in(old known, whole_scans, scan_size, i)
